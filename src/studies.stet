@@ -1,0 +1,43 @@
+// The routes with which an installer manages studies.
+import format { Flat }
+import json { Json }
+import server/http { Created, Reply, Request, Response, SignedIn }
+import server/private_rows { Private }
+import server/verbs { Verbs }
+import ./access
+import ./state { database }
+import ./study { Settings, Study }
+
+pub fn add_routes(edit router: http.Router<Text>) {
+  router.write("POST /studies", create)
+  router.read("GET /studies", list)
+}
+
+data StudyResponse is Json { id: Text, settings: Flat<Settings> }
+
+fn create(caller: SignedIn<Text>, request: Request, settings: Settings) -> Response {
+  settings.validate()
+  database.write(request, caller, (state, tx) => {
+    id = tx.new_id()
+    state.studies.insert(id, Private(tx.user_id, Study { settings }))
+    Created(StudyResponse { id, settings: Flat(settings) }).respond()
+  })
+}
+
+type PageSize = Int where 1 <= it <= 200
+data Wanted is http.Query { from: Text = "", limit: PageSize = 50 }
+
+data StudiesResponse { studies: List<StudyResponse>, next: Text? }
+StudiesResponse is Json { writes_null = true }
+
+fn list(caller: SignedIn<Text>, request: Request, wanted: Wanted) -> StudiesResponse {
+  database.read(request, state => {
+    rows = state.studies.all_with_key(it => it.installer, caller.id)
+    page = rows.page(wanted.from, wanted.limit, (id, stored) => {
+      found = try access.own_study(caller, stored)
+      StudyResponse { id, settings: Flat(found.settings) }
+    })
+
+    StudiesResponse { studies: page.items, next: page.next }
+  })
+}
