@@ -1,6 +1,8 @@
 // Values that several files of tests start from.
 import time { Date, TimeOfDay }
+import ./charger { Charger }
 import ./study { Settings }
+import ./units { Amps, Current, Load }
 
 pub fn date(text: Str) -> Date { Date.parse(text) else panic("that isn't a date") }
 
@@ -21,4 +23,14 @@ pub fn home() -> Settings {
     leave: clock("01:00"),
     need_kwh: 7,
   }
+}
+
+// A 7 kW charger on phase 1, which restarts at once.
+pub fn wallbox() -> Charger {
+  Charger { name: "Wallbox", phases: [1], min_amps: 6, max_amps: 32, restart_delay_seconds: 0 }
+}
+
+// Loads of so many amps on phase 1, and none on the others. A negative number is a missing reading.
+pub fn on_phase_one(amps: [Int]) -> List<Load> {
+  amps.map(each_one => [Amps.of(Current(each_one)), some(Amps(0)), some(Amps(0))])
 }

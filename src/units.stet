@@ -21,3 +21,7 @@ pub type Phase = Int where 1 <= it <= 3
 pub type Interval = Int where 1 <= it <= 900 and 900 % it == 0, "must divide 900, as 10 and 60 do"
 
 pub type Name = Text where 1 <= it.char_count() <= 200, "must have 1 to 200 characters"
+
+// The house's load on each phase during one interval. It's none where nothing was logged, and for a
+// phase that the supply doesn't have.
+pub type Load = [Amps?; 3]
