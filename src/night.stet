@@ -1,0 +1,103 @@
+// How one night would have gone with a charger, and what a study's nights add up to.
+import json { Json }
+import ./charger { Charger }
+import ./study { Settings }
+import ./units { Amps, Energy, Load, Phase }
+
+// A night has a `gap` if any reading of any phase is missing, however much the car would have got.
+pub type Outcome = met | short | gap
+
+pub data Night is Json {
+  outcome: Outcome,
+  energy_kwh: Energy,
+  interruptions: Int,  // stops for lack of room, and not for lack of a reading
+  missing_readings: Int,
+}
+
+// Whether the load was logged on all of the supply's phases.
+fn is_logged(load: Load, phases: Phase) -> Bool {
+  claim result == every phase in 0..phases { load[phase] is not none }
+
+  load[..phases].all(amps => amps is not none)
+}
+
+const millijoules_per_watt_hour = 3_600_000
+
+// Exactly what these draws deliver: milliamps times volts times seconds, on each phase.
+spec fn millijoules(settings: Settings, charger: Charger, draws: [Amps]) -> Int {
+  draws.sum(amps => amps.units) * settings.volts * settings.interval_seconds * charger.phases.size
+}
+
+// The same in kWh, rounded down to a watt-hour.
+fn delivered(settings: Settings, charger: Charger, draws: [Amps]) -> Energy {
+  claim 0 <= millijoules(settings, charger, draws) - result.units * 3_600_000 < 3_600_000
+
+  milliamps = draws.sum(amps => amps.units)
+  exact = milliamps * settings.volts * settings.interval_seconds * charger.phases.size
+  Energy.units(exact / millijoules_per_watt_hour)
+}
+
+// Replays the night whose loads these are, from plugging in to leaving.
+pub fn replay_night(settings: Settings, charger: Charger, loads: [Load]) -> Night {
+  spec replayed = charger.replay(settings.limit_amps, settings.interval_seconds, loads)
+  spec has_gap = any load in loads {
+    any phase in 0..settings.phases { load[phase] is none }
+  }
+
+  spec has_enough = millijoules(settings, charger, replayed) >= settings.need_kwh.units * 3_600_000
+  claim (result.outcome is :gap) == has_gap
+  claim (result.outcome is :met) == (has_enough and not has_gap)
+
+  // The figure that's shown beside a success is never below the need.
+  claim if result.outcome is :met { result.energy_kwh >= settings.need_kwh }
+
+  draws = charger.replay(settings.limit_amps, settings.interval_seconds, loads)
+  energy_kwh = delivered(settings, charger, draws)
+  missing_readings = loads.count(load => not is_logged(load, settings.phases))
+
+  var interruptions = 0
+  for at in 1..draws.size {
+    has_stopped = draws[at - 1] > 0 and draws[at] == 0
+    if has_stopped and charger.phases.all(phase => loads[at][phase - 1] is not none) {
+      interruptions += 1
+    }
+  }
+
+  outcome: Outcome = if missing_readings > 0 {
+    :gap
+  } else if energy_kwh >= settings.need_kwh {
+    :met
+  } else {
+    :short
+  }
+
+  Night { outcome, energy_kwh, interruptions, missing_readings }
+}
+
+// The energy and the interruptions are those of the nights without gaps. Those are the same nights
+// for every charger, so the totals can be compared.
+pub data Totals is Json {
+  nights: Int,
+  nights_met: Int,
+  nights_short: Int,
+  nights_with_gaps: Int,
+  energy_kwh: Energy,
+  worst_night_kwh: Energy?,
+  interruptions: Int,
+}
+
+pub fn add_up(nights: [Night]) -> Totals {
+  claim result.nights_met == nights.count(night => night.outcome is :met)
+  claim result.nights_met + result.nights_short + result.nights_with_gaps == nights.size
+
+  logged = nights.filter(night => night.outcome is not :gap)
+  Totals {
+    nights: nights.size,
+    nights_met: nights.count(night => night.outcome is :met),
+    nights_short: nights.count(night => night.outcome is :short),
+    nights_with_gaps: nights.count(night => night.outcome is :gap),
+    energy_kwh: logged.sum(night => night.energy_kwh),
+    worst_night_kwh: logged.map(night => night.energy_kwh).min(),
+    interruptions: logged.sum(night => night.interruptions),
+  }
+}
