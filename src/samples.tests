@@ -34,3 +34,5 @@ pub fn wallbox() -> Charger {
 pub fn on_phase_one(amps: [Int]) -> List<Load> {
   amps.map(each_one => [Amps.of(Current(each_one)), some(Amps(0)), some(Amps(0))])
 }
+
+pub fn moment(text: Str) -> Moment { time.parse(text) else panic("that isn't a timestamp") }
