@@ -74,7 +74,10 @@ pub fn Charger.replay(self, limit: Amps, interval: Interval, loads: [Load]) -> L
   var draws = List<Amps>(), last_stop: Int? = none
   for at, load in loads {
     invariant if last_stop is some(stop) { stops_at(draws, stop) }
-    invariant every i in 0..at { if stops_at(draws, i) { last_stop is some(stop) and i <= stop } }
+    invariant every i in 0..at {
+      if stops_at(draws, i) { last_stop is some(stop) and i <= stop }
+    }
+
     invariant every i in 0..at {
       draws[i] == if is_waiting(self, interval, draws, i) { 0 } else { @room(limit, loads[i]) }
     }

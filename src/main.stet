@@ -10,17 +10,21 @@ import server/http
 import server/members
 import server/private_rows
 import server/saved_state
+import server/saved_state_disk
 import ./access
 import ./accounts
+import ./readings
 import ./state { database }
 import ./studies
 
-// A stored row can only be read through these, each of which claims whom it lets in.
-claim never uses private_rows.read_as except [access.own_study]
+// A stored row can only be read by the store's rules, and through two functions that each claim
+// whom they let in.
+claim never uses private_rows.read_as except [access.own_study, access.permit, state.State.rules]
 
 fn add_routes(edit router: http.Router<Text>) {
   accounts.add_routes(edit router)
   studies.add_routes(edit router)
+  readings.add_routes(edit router)
   router.health("/healthz", () => true)
 }
 
@@ -41,7 +45,7 @@ fn main() {
 
   // Check the settings first, since opening the data may upgrade it, and that can't be undone.
   http_config.validate(host)
-  with saved_state.Store = database.open() {
+  with saved_state.Store = saved_state_disk.open(database) {
     cores.each(config.core_count(port), _ => {
       http.serve(
         host,

@@ -1,13 +1,14 @@
 // These tests run the real server on a simulated network, disk and clock. Each scene begins on
 // 2027-03-01, just after 09:00 UTC.
 import json
+import tasks
 import server/access_test { Customer }
 import server/request_search
 import server/scenarios {
   Reply, TestClient, anonymous, as_user, day, kill, start, stored_rows, wait,
 }
 import server/two_worlds
-import ./samples { home }
+import ./samples { home, moment }
 import ./study
 
 fn with_server(scenario: fn()) { scenarios.run(main, scenario) }
@@ -19,6 +20,21 @@ fn sign_up(name: Str) -> TestClient {
 fn log_in(name: Str) -> TestClient {
   as_user(name)
     .with_login(anonymous().post("/login", "name={name}&password={name}+password", :form))
+}
+
+// Creates a study, and returns its path.
+fn new_study(installer: TestClient, settings: study.Settings = home()) -> Text {
+  "/studies/{installer.post("/studies", json.encode(settings)).text_at("id")}"
+}
+
+// A body with a reading every 15 minutes from `first`. Each of `loads` is like "5,0,null".
+fn batch(first: Str, loads: [Str]) -> Text {
+  var readings = List<Text>()
+  for index, load in loads {
+    readings.push("\{\"at\":\"{moment(first) + 15m * index}\",\"amps\":[{load}]}")
+  }
+
+  "\{\"readings\":[{readings.join(",")}]}"
 }
 
 test "a study is saved once for each idempotency key, and survives a crash" with scenarios {
@@ -53,23 +69,67 @@ test "a study with a bad setting is refused, and the reply names it" with scenar
   })
 }
 
-test "an old session needs the password to delete the account, and its studies go with it"
+test "readings can come in any order, and a study shows its first and last" with scenarios {
+  with_server(() => {
+    ann = sign_up("ann")
+    path = new_study(ann, study.Settings { ..home(), time_zone: "Europe/Berlin" })
+    expect ann.get(path).json_at("last_reading") == "null"
+    for at in ["2027-02-02T12:00:00Z", "2027-02-04T23:45:00+01:00", "2027-01-31T23:00:00Z"] {
+      expect ann.post("{path}/readings", batch(at, ["1.5,0,null"])).status() == 204
+    }
+
+    expect ann.get(path).text_at("first_reading") == "2027-02-01T00:00:00+01:00"
+    expect ann.get(path).text_at("last_reading") == "2027-02-04T23:45:00+01:00"
+  })
+}
+
+test "one bad reading refuses its whole batch" with scenarios {
+  with_server(() => {
+    ann = sign_up("ann")
+    path = new_study(ann, study.Settings { ..home(), last_day: samples.date("2027-03-09") })
+    for (first, load, field) in [
+      ("2027-02-02T00:00:01Z", "1,1,1", "readings[0].at"),
+      ("2027-01-31T23:45:00Z", "1,1,1", "readings[0].at"),
+      ("9999-01-01T00:00:00Z", "1,1,1", "readings[0].at"),
+      ("2027-03-01T09:00:00Z", "1,1,1", "readings[1].at"),
+      ("2027-02-02T00:00:00Z", "1,1", "readings[1].amps"),
+      ("2027-02-02T00:00:00Z", "1,1,1,1", "readings[1].amps"),
+      ("2027-02-02T00:00:00Z", "1,-1,1", "readings[1].amps[1]"),
+      ("2027-02-02T00:00:00Z", "1,1,1.0001", "readings[1].amps[2]"),
+    ] {
+      reply = ann.post("{path}/readings", batch(first, ["1,1,1", load]))
+      expect reply.status() == 400 and reply.text_at("field") == field
+    }
+
+    nothing = batch("2027-02-02T00:00:00Z", ["null,null,null"])
+    expect ann.post("{path}/readings", nothing).status() == 204
+    expect ann.get(path).json_at("last_reading") == "null"
+  })
+}
+
+test "an old session needs the password to delete the account, and other installers stay"
     with scenarios {
   with_server(() => {
     (ann, bo) = (sign_up("ann"), sign_up("bo"))
-    for installer in [ann, bo] { _ = installer.post("/studies", json.encode(home())) }
+    for installer in [ann, bo] {
+      _ = installer.post("{new_study(installer)}/readings", batch("2027-02-01T23:00:00Z", [
+        "1,2,3",
+      ]))
+    }
+
     wait(day)
     expect ann.delete("/me").status() == 403
     expect ann.call("DELETE", "/me", `{"password":"ann password"}`).status() == 204
     wait(1m)
-    expect stored_rows("studies").size == 1
+    expect ann.get("/studies").status() == 401 and bo.get("/studies").int_at("studies.size") == 1
   })
 }
 
 // The next three tests find each route by themselves, starting from this installer.
 fn set_up_customer(name: Str) -> Customer {
   (owner, spare) = (sign_up(name), log_in(name))
-  _ = owner.post("/studies", json.encode(study.Settings { ..home(), name: "{name}'s client" }))
+  path = new_study(owner, study.Settings { ..home(), name: "{name}'s client" })
+  _ = owner.post("{path}/readings", batch("2027-02-01T23:00:00Z", ["1,2,3", "4,5,6"]))
   Customer { people: [owner], leavers: [(spare, spare.new_request("POST", "/logout", ""))] }
 }
 

@@ -88,7 +88,10 @@ pub fn find(loads: [Amps?], width: Positive, count: Positive) -> List<Peak> {
   totals = rolling_totals(loads, width)
   var peaks = List<Peak>()
   while peaks.size < count {
-    invariant if peaks.size > 0 { every total in totals { total <= peaks[0].total } }
+    invariant if peaks.size > 0 {
+      every total in totals { total <= peaks[0].total }
+    }
+
     peaks.push(highest_left(totals, width, peaks) else break)
   }
 

@@ -3,6 +3,7 @@
 import server/private_rows { Private }
 import server/saved_state { Tx }
 import server/store
+import ./block { Block }
 import ./study { Study }
 
 pub data StudyIndexes { installer: store.Index<Text> }
@@ -14,16 +15,22 @@ pub StudyIndexes is store.Indexes<Text, Private<Study>> {
 // A `Private` row belongs to an installer, and can only be looked into through access.stet.
 pub type State {
   pub studies: store.Table<Text, Private<Study>, store.InMemory, StudyIndexes> = store.Table(),
+
+  // By installer, study, and first slot divided by the size of a block.
+  pub blocks: store.Table<(Text, Text, Int), Private<Block>, store.OnDisk> = store.Table(),
 }
 
 pub State is store.Tables
 
+const max_blocks = 100_000  // Full, these hold 60 million readings.
+
 pub const database = saved_state.Database<State>.new()
 
-// Deletes a removed installer's studies. The library calls it as that installer.
-pub fn State.remove_member(edit self, edit tx: Tx, _member_id: Str) {
-  State { studies: _ } = self  // A new table won't compile until it's listed here.
-  _ = @studies.remove_range_by(it => it.installer, :exactly(tx.user_id))
+// Deletes a batch of a removed installer's rows. Returns whether there may be more.
+pub fn State.remove_some_of(edit self, installer: Str) -> Bool {
+  State { studies: _, blocks: _ } = self  // A new table won't compile until it's listed here.
+  _ = @studies.remove_range_by(it => it.installer, :exactly(installer))
+  not @blocks.remove_range(:under(installer), limit: 500).is_empty()
 }
 
 pub State is saved_state.Stored {
@@ -32,16 +39,44 @@ pub State is saved_state.Stored {
   // This runs after every change, whichever route or job made it. If a rule is broken, nothing is
   // saved.
   fn rules(before: State, after: State, edit tx: Tx) {
-    State { studies } = after  // A new table won't compile until it's listed here.
+    State { studies, blocks } = after  // A new table won't compile until it's listed here.
 
     only_own = studies.all_old_rows(before.studies, row => row.owner == tx.user_id)
       and studies.all_new_values(before.studies, row => row.owner, id => id == tx.user_id)
     tx.guard_rule("only its installer can add, change or delete a study", only_own)
 
+    own_blocks = blocks.all_changes(before.blocks, ((installer, id, _), _, row) => {
+      installer == tx.user_id
+        and (row is none or (row?.owner == installer and studies.get(id)?.owner == installer))
+    })
+
+    tx.guard_rule("only its installer can change a study's readings", own_blocks)
+
+    nothing_lost = blocks.all_changes(before.blocks, ((installer, id, _), old_row, new_row) => {
+      if not studies.has(id) { return true }
+      reader = private_rows.read_as(installer)
+      earlier = old_row?.read(reader) else return true
+      new_row?.read(reader) is some(later) and later.keeps_all_of(earlier)
+    })
+
+    tx.guard_rule("a reading is never lost or lowered while its study exists", nothing_lost)
+
     tx.guard_rule(
       "an installer has at most 1,000 studies",
       studies.count_by(it => it.installer, tx.user_id) <= 1_000,
       message: "You have 1,000 studies. Delete one first.",
+    )
+
+    // The installer of a block that was added or edited has room for it.
+    has_room = blocks.all_new_values(
+      before.blocks,
+      row => row.owner,
+      installer => { blocks.count_under(installer) <= max_blocks },
+    )
+    tx.guard_rule(
+      "an installer has at most 100,000 blocks",
+      has_room,
+      message: "There is no room for more readings. Delete an old study first.",
     )
   }
 }

@@ -1,12 +1,14 @@
 // These tests break each rule in `State.rules` on purpose. The routes never do, so nothing else
 // would notice if a rule were weakened or removed.
 import ./samples { home }
+import ./units { Load }
 
 // Returns whether the rules let `user_id` make this edit, starting from a State in which Ann has
-// the study "0".
+// the study "0", with a reading of 5 A.
 fn is_allowed(user_id: Str, make_edit: fn(edit State)) -> Bool {
   var before = State {}
   put_study(edit before, "ann", 0)
+  put_block(edit before, "0", 0, [5, none, none])
   var after = copy before, tx = saved_state.fake_tx(user_id, Moment.epoch())
   make_edit(edit after)
   saved_state.run_rules(before, after, edit tx)
@@ -15,6 +17,12 @@ fn is_allowed(user_id: Str, make_edit: fn(edit State)) -> Bool {
 
 fn put_study(edit state: State, owner: Str, number: Int) {
   state.studies.put("{number}", Private(owner, Study { settings: home() }))
+}
+
+fn put_block(edit state: State, study_id: Str, number: Int, load: Load) {
+  var saved = Block.empty()
+  saved.record(0, load)
+  state.blocks.put(("ann", study_id, number), Private("ann", saved))
 }
 
 test "only its installer can add, change or delete a study" {
@@ -27,4 +35,28 @@ test "only its installer can add, change or delete a study" {
 test "an installer has at most 1,000 studies" {
   expect is_allowed("ann", state => for i in 1..1_000 { put_study(edit state, "ann", i) })
   expect not is_allowed("ann", state => for i in 1..1_001 { put_study(edit state, "ann", i) })
+}
+
+test "only its installer can change a study's readings" {
+  expect is_allowed("ann", state => put_block(edit state, "0", 1, [1, 1, 1]))
+  expect not is_allowed("bo", state => put_block(edit state, "0", 1, [1, 1, 1]))
+  expect not is_allowed("ann", state => put_block(edit state, "no such study", 1, [1, 1, 1]))
+}
+
+test "a reading is never lost or lowered while its study exists" {
+  expect is_allowed("ann", state => put_block(edit state, "0", 0, [6, 1, none]))
+  expect not is_allowed("ann", state => put_block(edit state, "0", 0, [4.999, 1, 1]))
+  expect not is_allowed("ann", state => put_block(edit state, "0", 0, [none, 1, 1]))
+  expect not is_allowed("ann", state => state.blocks.remove(("ann", "0", 0)))
+  expect is_allowed("ann", state => _ = state.remove_some_of("ann"))
+}
+
+test "a removed installer's rows are deleted in batches, and nobody else's are" {
+  var state = State {}
+  put_study(edit state, "ann", 0)
+  for number in 0..501 { put_block(edit state, "0", number, [1, 1, 1]) }
+  put_study(edit state, "bo", 1)
+  state.blocks.put(("bo", "1", 0), Private("bo", Block.empty()))
+  while state.remove_some_of("ann") {}
+  expect state.studies.all().keys() == ["1"] and state.blocks.all().keys() == [("bo", "1", 0)]
 }

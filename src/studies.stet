@@ -5,12 +5,15 @@ import server/http { Created, Reply, Request, Response, SignedIn }
 import server/private_rows { Private }
 import server/verbs { Verbs }
 import ./access
+import ./calendar { Calendar }
+import ./recording
 import ./state { database }
 import ./study { Settings, Study }
 
 pub fn add_routes(edit router: http.Router<Text>) {
   router.write("POST /studies", create)
   router.read("GET /studies", list)
+  router.read("GET /studies/:id", show)
 }
 
 data StudyResponse is Json { id: Text, settings: Flat<Settings> }
@@ -39,5 +42,23 @@ fn list(caller: SignedIn<Text>, request: Request, wanted: Wanted) -> StudiesResp
     })
 
     StudiesResponse { studies: page.items, next: page.next }
+  })
+}
+
+// The two times let an installer see that the logger is working.
+data StudyDetails { id: Text, settings: Flat<Settings>, first_reading: Text?, last_reading: Text? }
+StudyDetails is Json { writes_null = true }
+
+fn show(caller: SignedIn<Text>, request: Request, id: Str) -> StudyDetails {
+  database.read(request, state => {
+    permit = access.permit(state, caller, id)
+    days = Calendar(permit.study.settings)
+    logged = recording.extent(state, permit)
+    StudyDetails {
+      id,
+      settings: Flat(permit.study.settings),
+      first_reading: logged.map(span => days.show(span.start)),
+      last_reading: logged.map(span => days.show(span.end - 1)),
+    }
   })
 }

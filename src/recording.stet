@@ -1,0 +1,39 @@
+// Saves a study's loads in blocks, and reads them back.
+import server/private_rows { Private }
+import ./access { Permit }
+import ./block { Block, block_size, unlogged }
+import ./calendar { Span }
+import ./state { State }
+import ./units { Load }
+
+pub data Logged { slot: Int, load: Load }
+
+pub fn save(edit state: State, permit: Permit, readings: [Logged]) {
+  // A reading with no phases would make a block with nothing in it.
+  measured = readings.filter(reading => reading.load != unlogged)
+  for number, group in measured.group_by(reading => reading.slot / block_size) {
+    var saved = block_at(state, permit, number) else Block.empty()
+    for reading in group { saved.record(reading.slot % block_size, reading.load) }
+    state.blocks.put(key(permit, number), Private(permit.installer(), saved))
+  }
+}
+
+// The slots from the first reading to the last, or none if nothing has been logged.
+pub fn extent(state: State, permit: Permit) -> Span? {
+  prefix = (permit.installer(), permit.id)
+  [((_, _, first), first_row)] =
+    state.blocks.all().under(prefix).limit(1).to_list() else return none
+  [((_, _, last), last_row)] =
+    state.blocks.all().under(prefix).reversed().limit(1).to_list() else return none
+  start = permit.read_block(first_row).loads.find_where(load => load != unlogged)
+    else panic("a stored block has a reading")
+  end = permit.read_block(last_row).loads.find_last_where(load => load != unlogged)
+    else panic("a stored block has a reading")
+  Span { start: first * block_size + start, end: last * block_size + end + 1 }
+}
+
+fn block_at(state: State, permit: Permit, number: Int) -> Block? {
+  permit.read_block(try state.blocks.get(key(permit, number)))
+}
+
+fn key(permit: Permit, number: Int) -> (Text, Text, Int) { (permit.installer(), permit.id, number) }
