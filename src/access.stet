@@ -29,6 +29,10 @@ pub fn permit(state: State, caller: SignedIn<Text>, id: Str) -> Permit {
 
 pub fn Permit.installer(self) -> Str { @reader.owner }
 
+pub fn Permit.save(self, edit state: State, take changed: Study) {
+  state.studies.put(@id, Private(@installer(), changed))
+}
+
 pub fn Permit.read_block(self, stored: Private<Block>) -> Block {
   stored.read(@reader) else panic("a block belongs to its study's installer")
 }

@@ -10,6 +10,8 @@ pub data Span { start: Int, end: Int } where start <= end
 
 pub fn Span.has(self, slot: Int) -> Bool { @start <= slot < @end }
 
+pub fn Span.covers(self, inner: Span) -> Bool { @start <= inner.start and inner.end <= @end }
+
 pub type Calendar { settings: Settings, local: Zone }
 
 pub fn Calendar.new(settings: Settings) -> Calendar {

@@ -107,6 +107,44 @@ test "one bad reading refuses its whole batch" with scenarios {
   })
 }
 
+test "settings can change, unless that would misread or hide readings" with scenarios {
+  with_server(() => {
+    ann = sign_up("ann")
+    path = new_study(ann)
+    _ = ann.post("{path}/readings", batch("2027-02-01T00:00:00Z", ["1,1,1"]))
+    _ = ann.post("{path}/readings", batch("2027-02-03T23:45:00Z", ["1,1,1"]))
+    for (change, status) in [
+      (`{"limit_amps":35,"last_day":"2027-02-03"}`, 200),
+      (`{"last_day":"2027-02-02"}`, 409),
+      (`{"first_day":"2027-02-02"}`, 409),
+      (`{"time_zone":"Europe/Berlin"}`, 409),
+      (`{"phases":1}`, 409),
+      (`{"interval_seconds":60}`, 409),
+      (`{"leave":"23:00"}`, 400),
+      (`{"limit_amps":0}`, 400),
+    ] {
+      expect ann.patch(path, change).status() == status
+    }
+
+    expect ann.get(path).json_at("limit_amps") == "35.000"
+    expect ann.get(path).text_at("last_day") == "2027-02-03"
+  })
+}
+
+test "a study can be deleted once, and others keep their readings" with scenarios {
+  with_server(() => {
+    ann = sign_up("ann")
+    (doomed, kept) = (new_study(ann), new_study(ann))
+    for path in [doomed[..], kept[..]] {
+      _ = ann.post("{path}/readings", batch("2027-02-01T00:00:00Z", ["1,1,1"]))
+    }
+
+    statuses = simulate(only: [], () => tasks.map_index(2, _ => ann.delete(doomed).status()))
+    expect statuses.sorted() == [204, 404] and ann.get(doomed).status() == 404
+    expect ann.get(kept).text_at("last_reading") == "2027-02-01T00:00:00+00:00"
+  })
+}
+
 test "an old session needs the password to delete the account, and other installers stay"
     with scenarios {
   with_server(() => {

@@ -26,11 +26,17 @@ const max_blocks = 100_000  // Full, these hold 60 million readings.
 
 pub const database = saved_state.Database<State>.new()
 
-// Deletes a batch of a removed installer's rows. Returns whether there may be more.
-pub fn State.remove_some_of(edit self, installer: Str) -> Bool {
+pub fn State.remove_study(edit self, installer: Str, id: Str) {
   State { studies: _, blocks: _ } = self  // A new table won't compile until it's listed here.
-  _ = @studies.remove_range_by(it => it.installer, :exactly(installer))
-  not @blocks.remove_range(:under(installer), limit: 500).is_empty()
+  for key in @blocks.keys_in(:under((installer, id))) { @blocks.remove(key) }
+  @studies.remove(id)
+}
+
+// Deletes one of a removed installer's studies. Returns false if there were none left.
+pub fn State.remove_some_of(edit self, installer: Str) -> Bool {
+  [id] = @studies.all_with_key(it => it.installer, installer).limit(1).keys() else return false
+  @remove_study(installer, id)
+  true
 }
 
 pub State is saved_state.Stored {
@@ -51,6 +57,12 @@ pub State is saved_state.Stored {
     })
 
     tx.guard_rule("only its installer can change a study's readings", own_blocks)
+
+    leaves_nothing = studies.all_changes(before.studies, (id, _, row) => {
+      row is not none or blocks.count_under((tx.user_id, id)) == 0
+    })
+
+    tx.guard_rule("a deleted study leaves no readings behind", leaves_nothing)
 
     nothing_lost = blocks.all_changes(before.blocks, ((installer, id, _), old_row, new_row) => {
       if not studies.has(id) { return true }

@@ -26,8 +26,8 @@ fn put_block(edit state: State, study_id: Str, number: Int, load: Load) {
 }
 
 test "only its installer can add, change or delete a study" {
-  expect is_allowed("ann", state => state.studies.remove("0"))
-  expect not is_allowed("bo", state => state.studies.remove("0"))
+  expect is_allowed("ann", state => state.remove_study("ann", "0"))
+  expect not is_allowed("bo", state => state.remove_study("ann", "0"))
   expect not is_allowed("bo", state => put_study(edit state, "bo", 0))
   expect not is_allowed("bo", state => put_study(edit state, "ann", 1))
 }
@@ -51,9 +51,14 @@ test "a reading is never lost or lowered while its study exists" {
   expect is_allowed("ann", state => _ = state.remove_some_of("ann"))
 }
 
+test "a deleted study leaves no readings behind" {
+  expect not is_allowed("ann", state => state.studies.remove("0"))
+}
+
 test "a removed installer's rows are deleted in batches, and nobody else's are" {
   var state = State {}
   put_study(edit state, "ann", 0)
+  put_study(edit state, "ann", 2)
   for number in 0..501 { put_block(edit state, "0", number, [1, 1, 1]) }
   put_study(edit state, "bo", 1)
   state.blocks.put(("bo", "1", 0), Private("bo", Block.empty()))

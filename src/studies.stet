@@ -1,4 +1,5 @@
 // The routes with which an installer manages studies.
+import error
 import format { Flat }
 import json { Json }
 import server/http { Created, Reply, Request, Response, SignedIn }
@@ -14,6 +15,8 @@ pub fn add_routes(edit router: http.Router<Text>) {
   router.write("POST /studies", create)
   router.read("GET /studies", list)
   router.read("GET /studies/:id", show)
+  router.write("PATCH /studies/:id", amend)
+  router.write("DELETE /studies/:id", delete)
 }
 
 data StudyResponse is Json { id: Text, settings: Flat<Settings> }
@@ -60,5 +63,41 @@ fn show(caller: SignedIn<Text>, request: Request, id: Str) -> StudyDetails {
       first_reading: logged.map(span => days.show(span.start)),
       last_reading: logged.map(span => days.show(span.end - 1)),
     }
+  })
+}
+
+// Replays are worked out when they're asked for, so a new limit or night applies to all of them.
+fn amend(
+  caller: SignedIn<Text>,
+  request: Request,
+  id: Str,
+  patch: http.Patch<Settings>,
+) -> Response {
+  database.write(request, caller, (state, _) => {
+    permit = access.permit(state, caller, id)
+    current = permit.study.settings
+    settings = patch.applied_to(current)
+    settings.validate()
+
+    // Stored readings would be misread.
+    if settings.phases != current.phases or settings.interval_seconds != current.interval_seconds {
+      fail error.conflict("A study's phases and interval can't be changed.", code: "fixed_setting")
+    }
+
+    if recording.extent(state, permit) is some(logged)
+        and not Calendar(settings).period().covers(logged) {
+      fail error.conflict("Those days would leave out some readings.", code: "readings_left_out")
+    }
+
+    permit.save(edit state, Study { ..permit.study, settings })
+    http.json_of(200, StudyResponse { id, settings: Flat(settings) })
+  })
+}
+
+fn delete(caller: SignedIn<Text>, request: Request, id: Str) -> Response {
+  database.write(request, caller, (state, _) => {
+    permit = access.permit(state, caller, id)
+    state.remove_study(permit.installer(), id)
+    http.empty(204)
   })
 }
