@@ -13,6 +13,7 @@ import server/saved_state
 import server/saved_state_disk
 import ./access
 import ./accounts
+import ./candidates
 import ./readings
 import ./state { database }
 import ./studies
@@ -25,6 +26,7 @@ fn add_routes(edit router: http.Router<Text>) {
   accounts.add_routes(edit router)
   studies.add_routes(edit router)
   readings.add_routes(edit router)
+  candidates.add_routes(edit router)
   router.health("/healthz", () => true)
 }
 

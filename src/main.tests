@@ -8,7 +8,8 @@ import server/scenarios {
   Reply, TestClient, anonymous, as_user, day, kill, start, stored_rows, wait,
 }
 import server/two_worlds
-import ./samples { home, moment }
+import ./charger { Charger }
+import ./samples { home, moment, wallbox }
 import ./study
 
 fn with_server(scenario: fn()) { scenarios.run(main, scenario) }
@@ -25,6 +26,11 @@ fn log_in(name: Str) -> TestClient {
 // Creates a study, and returns its path.
 fn new_study(installer: TestClient, settings: study.Settings = home()) -> Text {
   "/studies/{installer.post("/studies", json.encode(settings)).text_at("id")}"
+}
+
+// Adds a charger to the study at `path`, and returns the charger's path.
+fn new_charger(installer: TestClient, path: Str, model: Charger = wallbox()) -> Text {
+  "{path}/chargers/{installer.post("{path}/chargers", json.encode(model)).text_at("id")}"
 }
 
 // A body with a reading every 15 minutes from `first`. Each of `loads` is like "5,0,null".
@@ -145,6 +151,35 @@ test "a study can be deleted once, and others keep their readings" with scenario
   })
 }
 
+test "a charger has to suit the supply, and can be taken off the list" with scenarios {
+  with_server(() => {
+    ann = sign_up("ann")
+    path = new_study(ann, study.Settings { ..home(), phases: 1 })
+    refused = ann.post("{path}/chargers", json.encode(Charger { ..wallbox(), phases: [1, 2] }))
+    expect refused.status() == 400 and refused.text_at("field") == "phases"
+
+    first = new_charger(ann, path)
+    _ = new_charger(ann, path, Charger { ..wallbox(), name: "Socket" })
+    expect ann.delete(first).status() == 204 and ann.delete(first).status() == 404
+    listed = ann.get("{path}/chargers")
+    expect listed.int_at("chargers.size") == 1 and listed.text_at("chargers.0.name") == "Socket"
+  })
+}
+
+test "chargers that are added at once are all kept, up to 20" with scenarios {
+  with_server(() => {
+    ann = sign_up("ann")
+    path = new_study(ann)
+    for _ in 0..18 { _ = new_charger(ann, path) }
+    statuses = simulate(only: [], () => {
+      tasks.map_index(3, _ => ann.post("{path}/chargers", json.encode(wallbox())).status())
+    })
+
+    expect statuses.sorted() == [201, 201, 409]
+    expect ann.get("{path}/chargers").int_at("chargers.size") == 20
+  })
+}
+
 test "an old session needs the password to delete the account, and other installers stay"
     with scenarios {
   with_server(() => {
@@ -168,6 +203,7 @@ fn set_up_customer(name: Str) -> Customer {
   (owner, spare) = (sign_up(name), log_in(name))
   path = new_study(owner, study.Settings { ..home(), name: "{name}'s client" })
   _ = owner.post("{path}/readings", batch("2027-02-01T23:00:00Z", ["1,2,3", "4,5,6"]))
+  _ = new_charger(owner, path, Charger { ..wallbox(), name: "{name}'s charger" })
   Customer { people: [owner], leavers: [(spare, spare.new_request("POST", "/logout", ""))] }
 }
 

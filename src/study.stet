@@ -3,6 +3,7 @@ import error
 import json { Json }
 import time { Date, TimeOfDay }
 import tzdata
+import ./charger { Charger }
 import ./units { Interval, Name, Need, Phase, PositiveAmps, Volts }
 
 pub const max_days = 366
@@ -24,7 +25,8 @@ pub data Settings is Json {
   need_kwh: Need,
 }
 
-pub data Study { settings: Settings }
+pub data Candidate { id: Text, charger: Charger }
+pub data Study { settings: Settings, candidates: List<Candidate> = [] }
 
 // Fails with 400 unless the fields make sense together.
 pub fn Settings.validate(self) {
