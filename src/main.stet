@@ -15,6 +15,7 @@ import ./access
 import ./accounts
 import ./candidates
 import ./readings
+import ./reports
 import ./state { database }
 import ./studies
 
@@ -27,6 +28,7 @@ fn add_routes(edit router: http.Router<Text>) {
   studies.add_routes(edit router)
   readings.add_routes(edit router)
   candidates.add_routes(edit router)
+  reports.add_routes(edit router)
   router.health("/healthz", () => true)
 }
 

@@ -180,6 +180,84 @@ test "chargers that are added at once are all kept, up to 20" with scenarios {
   })
 }
 
+// A study of home() whose first night is quiet, whose second has a heater on phase 2 for a quarter
+// of an hour, and whose third has a gap on phase 3.
+fn logged_study(installer: TestClient) -> Text {
+  path = new_study(installer)
+  quiet = List.filled(8, "5,5,5"[..])
+  var heater = copy quiet, gap = copy quiet
+  heater[3] = "5,20,5"
+  gap[7] = "5,5,null"
+  for (evening, loads) in [("01", quiet), ("02", heater), ("03", gap)] {
+    expect installer.post("{path}/readings", batch("2027-02-{evening}T23:00:00Z", loads)).status()
+      == 204
+  }
+
+  path
+}
+
+fn slow_three_phase() -> Charger {
+  Charger {
+    ..wallbox(),
+    name: "11 kW",
+    phases: [1, 2, 3],
+    max_amps: 16,
+    restart_delay_seconds: 3600,
+  }
+}
+
+test "an installer compares chargers, night by night" with scenarios {
+  with_server(() => {
+    ann = sign_up("ann")
+    path = logged_study(ann)
+    _ = new_charger(ann, path)
+    _ = new_charger(ann, path, slow_three_phase())
+
+    // 20 A on one phase for 2 hours is 9.2 kWh. 16 A on three is 22.08, or half with an hour off.
+    compared = ann.get("{path}/comparison")
+    for (field, first, second) in [
+      ("nights", "3", "3"),
+      ("nights_met", "2", "2"),
+      ("nights_with_gaps", "1", "1"),
+      ("energy_kwh", "18.400", "33.120"),
+      ("worst_night_kwh", "9.200", "11.040"),
+      ("interruptions", "0", "1"),
+    ] {
+      expect compared.json_at("chargers.0.{field}") == first
+      expect compared.json_at("chargers.1.{field}") == second
+    }
+
+    _ = ann.patch(path, `{"need_kwh":12}`)
+    nights = ann.get("{path}/nights")
+    expect [0, 1, 2].map(index => nights.text_at("nights.{index}.chargers.1.outcome"))
+      == ["met", "short", "gap"]
+
+    night = ann.get("{path}/nights/2027-02-02")
+    expect night.text_at("start") == "2027-02-02T23:00:00+00:00"
+    expect night.json_at("house_amps.3") == "[5.000,20.000,5.000]"
+    expect night.json_at("chargers.1.amps")
+      == "[16.000,16.000,16.000,0.000,0.000,0.000,0.000,16.000]"
+    expect ann.get("{path}/nights/2027-02-04").status() == 404
+  })
+}
+
+test "a night after the logger died is a gap, and one that isn't over isn't counted"
+    with scenarios {
+  with_server(() => {
+    ann = sign_up("ann")
+    path = logged_study(ann)
+    _ = new_charger(ann, path)
+    _ = ann.patch(path, `{"last_day":"2027-03-31"}`)
+    compared = ann.get("{path}/comparison")
+    expect compared.int_at("chargers.0.nights") == 28
+    expect compared.int_at("chargers.0.nights_with_gaps") == 26
+
+    // A reading that arrives late closes its gap.
+    _ = ann.post("{path}/readings", batch("2027-02-04T00:45:00Z", ["null,null,5"]))
+    expect ann.get("{path}/comparison").int_at("chargers.0.nights_met") == 3
+  })
+}
+
 test "an old session needs the password to delete the account, and other installers stay"
     with scenarios {
   with_server(() => {
@@ -204,6 +282,7 @@ fn set_up_customer(name: Str) -> Customer {
   path = new_study(owner, study.Settings { ..home(), name: "{name}'s client" })
   _ = owner.post("{path}/readings", batch("2027-02-01T23:00:00Z", ["1,2,3", "4,5,6"]))
   _ = new_charger(owner, path, Charger { ..wallbox(), name: "{name}'s charger" })
+  _ = owner.get("{path}/nights/2027-02-01")
   Customer { people: [owner], leavers: [(spare, spare.new_request("POST", "/logout", ""))] }
 }
 

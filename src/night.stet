@@ -76,7 +76,7 @@ pub fn replay_night(settings: Settings, charger: Charger, loads: [Load]) -> Nigh
 
 // The energy and the interruptions are those of the nights without gaps. Those are the same nights
 // for every charger, so the totals can be compared.
-pub data Totals is Json {
+pub data Totals {
   nights: Int,
   nights_met: Int,
   nights_short: Int,
@@ -85,6 +85,8 @@ pub data Totals is Json {
   worst_night_kwh: Energy?,
   interruptions: Int,
 }
+
+pub Totals is Json { writes_null = true }
 
 pub fn add_up(nights: [Night]) -> Totals {
   claim result.nights_met == nights.count(night => night.outcome is :met)

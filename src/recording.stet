@@ -18,6 +18,23 @@ pub fn save(edit state: State, permit: Permit, readings: [Logged]) {
   }
 }
 
+// The load in each slot of the span, which is `unlogged` where nothing was posted.
+pub fn loads(state: State, permit: Permit, span: Span) -> List<Load> {
+  var found = List<Load>(), slot = span.start
+  while slot < span.end {
+    offset = slot % block_size
+    count = min(block_size - offset, span.end - slot)
+    match block_at(state, permit, slot / block_size) {
+      some(saved) => found.extend(saved.loads[offset..offset + count])
+      none => found.grow_by(count, unlogged)
+    }
+
+    slot += count
+  }
+
+  found
+}
+
 // The slots from the first reading to the last, or none if nothing has been logged.
 pub fn extent(state: State, permit: Permit) -> Span? {
   prefix = (permit.installer(), permit.id)
