@@ -14,6 +14,7 @@ import server/saved_state_disk
 import ./access
 import ./accounts
 import ./candidates
+import ./peak_report
 import ./readings
 import ./reports
 import ./state { database }
@@ -29,6 +30,7 @@ fn add_routes(edit router: http.Router<Text>) {
   readings.add_routes(edit router)
   candidates.add_routes(edit router)
   reports.add_routes(edit router)
+  peak_report.add_routes(edit router)
   router.health("/healthz", () => true)
 }
 

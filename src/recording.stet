@@ -4,7 +4,7 @@ import ./access { Permit }
 import ./block { Block, block_size, unlogged }
 import ./calendar { Span }
 import ./state { State }
-import ./units { Load }
+import ./units { Amps, Load, Phase }
 
 pub data Logged { slot: Int, load: Load }
 
@@ -30,6 +30,19 @@ pub fn loads(state: State, permit: Permit, span: Span) -> List<Load> {
     }
 
     slot += count
+  }
+
+  found
+}
+
+// The same for one phase. It's read a piece at a time, since the span may be a whole study.
+pub fn phase_loads(state: State, permit: Permit, span: Span, phase: Phase) -> List<Amps?> {
+  piece_size = 100 * block_size
+  var found = List<Amps?>()
+  found.reserve(span.end - span.start)
+  for start in span.start..span.end by piece_size {
+    piece = Span { start, end: min(start + piece_size, span.end) }
+    for load in loads(state, permit, piece) { found.push(load[phase - 1]) }
   }
 
   found

@@ -1,0 +1,83 @@
+// The route that shows a study's sustained peaks, by day or night.
+import json { Json }
+import server/http { Request, SignedIn }
+import server/verbs { Verbs }
+import ./access
+import ./calendar { Calendar, Span }
+import ./peaks { Peak, Positive }
+import ./recording
+import ./state { database }
+import ./study { invalid }
+import ./units { Amps, Current, Phase }
+
+pub fn add_routes(edit router: http.Router<Text>) {
+  router.with(http.Options { slow: :finish }, group => group.read("GET /studies/:id/peaks", show))
+}
+
+type Minutes = Int where 1 <= it <= 1_440
+type Count = Int where 1 <= it <= 10
+data Wanted is http.Query { minutes: Minutes = 15, count: Count = 3 }
+
+data PeakResponse is Json {
+  start: Text,
+  end: Text,
+  average_amps: Current,  // The true average may be higher if any readings are missing.
+  highest_amps: Amps,
+  missing_readings: Int,
+}
+
+data PhasePeaks is Json { phase: Phase, peaks: List<PeakResponse> }
+
+data PeaksResponse is Json {
+  name: Text,
+  minutes: Minutes,
+  limit_amps: Amps,
+  phases: List<PhasePeaks>,
+}
+
+fn show(caller: SignedIn<Text>, request: Request, id: Str, wanted: Wanted) -> PeaksResponse {
+  database.read(request, state => {
+    permit = access.permit(state, caller, id)
+    settings = permit.study.settings
+    if wanted.minutes * 60 % settings.interval_seconds != 0 {
+      fail invalid("minutes", "must be a whole number of the study's intervals")
+    }
+
+    width = wanted.minutes * 60 / settings.interval_seconds
+    days = Calendar(settings)
+    logged = recording.extent(state, permit) else Span { start: 0, end: 0 }
+    var phases = List<PhasePeaks>()
+    for phase in 1..=settings.phases {
+      loads = recording.phase_loads(state, permit, logged, phase)
+      found = peaks.find(loads, width, wanted.count)
+      phases.push(PhasePeaks {
+        phase,
+        peaks: found.map(peak => describe(peak, width, loads, days, logged)),
+      })
+    }
+
+    PeaksResponse {
+      name: settings.name,
+      minutes: wanted.minutes,
+      limit_amps: settings.limit_amps,
+      phases,
+    }
+  })
+}
+
+fn describe(
+  peak: Peak,
+  width: Positive,
+  loads: [Amps?],
+  days: Calendar,
+  logged: Span,
+) -> PeakResponse {
+  readings = loads[peak.start..peak.start + width].filter_map(load => load)
+  PeakResponse {
+    start: days.show(logged.start + peak.start),
+    end: days.show(logged.start + peak.start + width),
+    average_amps: Current.units(peak.total.ceil_div(width)),
+    highest_amps: readings.max() else panic("a peak has some load"),
+    missing_readings: width - readings.size,
+  }
+}
