@@ -1,11 +1,13 @@
 // Who may do what. Handlers look inside rows only through these functions, and don't test the
 // caller themselves.
 import error
+import server/api_keys
 import server/http { SignedIn }
+import server/members { Members }
 import server/private_rows { Private, Reader }
 import ./block { Block }
 import ./state { State }
-import ./study { Study }
+import ./study { Holder, Study }
 
 // Returns none unless the caller is the study's installer. A list calls this for each row.
 pub fn own_study(caller: SignedIn<Text>, stored: Private<Study>) -> Study? {
@@ -24,6 +26,29 @@ pub fn permit(state: State, caller: SignedIn<Text>, id: Str) -> Permit {
   stored = error.found(state.studies.get(id))
   reader = private_rows.read_as(caller.id)
   found = error.found(stored.read(reader))
+  Permit { reader, id, study: found }
+}
+
+// The same for a route that `holder`'s key to this study may use too. Any other key gets 404.
+pub fn permit_with_key(
+  state: State,
+  all: Members,
+  caller: SignedIn<Text>,
+  id: Str,
+  holder: Holder,
+) -> Permit {
+  claim if succeeds {
+    result.reader.owner == caller.id or api_keys.team_of(all, caller) == holder.team(id)
+  }
+
+  claim if succeeds {
+    state.studies.row(id)?.owner == result.reader.owner and result.id == id
+  }
+
+  if api_keys.team_of(all, caller) != holder.team(id) { return permit(state, caller, id) }
+  stored = error.found(state.studies.get(id))
+  reader = private_rows.read_as(stored.owner)
+  found = stored.read(reader) else panic("it's read as its owner")
   Permit { reader, id, study: found }
 }
 

@@ -16,7 +16,7 @@ pub fn add_routes(edit router: http.Router<Text>) {
   })
 
   database.background(edit router, operator => {
-    members.clean_up_removed(operator, database, (state, tx, _) => state.remove_some_of(tx.user_id))
+    members.clean_up_removed(operator, database, (state, tx, _) => state.remove_a_study(edit tx))
   })
 }
 

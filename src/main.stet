@@ -19,10 +19,16 @@ import ./readings
 import ./reports
 import ./state { database }
 import ./studies
+import ./study_keys
 
-// A stored row can only be read by the store's rules, and through two functions that each claim
+// A stored row can only be read by the store's rules, and through three functions that each claim
 // whom they let in.
-claim never uses private_rows.read_as except [access.own_study, access.permit, state.State.rules]
+claim never uses private_rows.read_as except [
+  access.own_study,
+  access.permit,
+  access.permit_with_key,
+  state.State.rules,
+]
 
 fn add_routes(edit router: http.Router<Text>) {
   accounts.add_routes(edit router)
@@ -31,6 +37,7 @@ fn add_routes(edit router: http.Router<Text>) {
   candidates.add_routes(edit router)
   reports.add_routes(edit router)
   peak_report.add_routes(edit router)
+  study_keys.add_routes(edit router)
   router.health("/healthz", () => true)
 }
 

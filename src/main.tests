@@ -33,6 +33,12 @@ fn new_charger(installer: TestClient, path: Str, model: Charger = wallbox()) -> 
   "{path}/chargers/{installer.post("{path}/chargers", json.encode(model)).text_at("id")}"
 }
 
+// A client with a new key to the study at `path`.
+fn key_for(installer: TestClient, path: Str, holder: Str) -> TestClient {
+  key = installer.post("{path}/keys/{holder}", "").text_at("key")
+  as_user("{installer.name}-{holder}").with_header("authorization", "Bearer {key}")
+}
+
 // A body with a reading every 15 minutes from `first`. Each of `loads` is like "5,0,null".
 fn batch(first: Str, loads: [Str]) -> Text {
   var readings = List<Text>()
@@ -280,6 +286,69 @@ test "a peak is found across midnight, on its own phase" with scenarios {
   })
 }
 
+test "a logger's key only adds readings, and only to its own study" with scenarios {
+  with_server(() => {
+    ann = sign_up("ann")
+    (path, other) = (new_study(ann), new_study(ann))
+    logger = key_for(ann, path, "logger")
+    body = batch("2027-02-01T23:00:00Z", ["1,2,3"])
+    expect logger.post("{path}/readings", body).status() == 204
+    expect ann.get(path).text_at("last_reading") == "2027-02-01T23:00:00+00:00"
+
+    expect logger.post("{other}/readings", body).status() == 404
+    expect key_for(ann, path, "homeowner").post("{path}/readings", body).status() == 404
+    expect logger.get("{path}/peaks").status() == 401 and logger.delete(path).status() == 401
+    expect logger.post("{path}/keys/logger", "").status() == 401
+  })
+}
+
+type Ending = replaced | revoked | study_deleted | account_deleted
+
+test "a key ends when it's replaced or revoked, or with its study or its installer" with scenarios {
+  ending = each(Ending.all)
+  with_server(() => {
+    ann = sign_up("ann")
+    path = new_study(ann)
+    logger = key_for(ann, path, "logger")
+    _ = match ending {
+      :replaced => ann.post("{path}/keys/logger", "")
+      :revoked => ann.delete("{path}/keys/logger")
+      :study_deleted => ann.delete(path)
+      :account_deleted => ann.delete("/me")
+    }
+
+    wait(1m)
+    expect logger.post("{path}/readings", batch("2027-02-01T23:00:00Z", ["1,2,3"])).status() == 401
+  })
+}
+
+// Three posts to one block, which each log one phase of a slot, and disagree about the next slot.
+fn post_share(logger: TestClient, path: Str, phase: Int) -> Reply {
+  own = ["7,null,null", "null,7,null", "null,null,7"][phase]
+  logger.post("{path}/readings", batch("2027-02-01T23:00:00Z", [own, "{phase},1,1"]))
+}
+
+test "whatever fails, acknowledged readings are kept, and sending them again does no harm"
+    with scenarios {
+  with_server(() => {
+    ann = sign_up("ann")
+    path = new_study(ann)
+    logger = key_for(ann, path, "logger")
+    replies = simulate(() => tasks.map_index(3, phase => post_share(logger, path, phase)))
+
+    saved = ann.get("{path}/nights/2027-02-01")
+    for phase, reply in replies {
+      if reply.end is :status(204) { expect saved.json_at("house_amps.0.{phase}") == "7.000" }
+    }
+
+    retries = tasks.map_index(3, phase => post_share(logger, path, phase))
+    expect retries.all(reply => reply.status() == 204)
+    merged = ann.get("{path}/nights/2027-02-01")
+    expect merged.json_at("house_amps.0") == "[7.000,7.000,7.000]"
+    expect merged.json_at("house_amps.1") == "[2.000,1.000,1.000]"
+  })
+}
+
 test "an old session needs the password to delete the account, and other installers stay"
     with scenarios {
   with_server(() => {
@@ -305,7 +374,13 @@ fn set_up_customer(name: Str) -> Customer {
   _ = owner.post("{path}/readings", batch("2027-02-01T23:00:00Z", ["1,2,3", "4,5,6"]))
   _ = new_charger(owner, path, Charger { ..wallbox(), name: "{name}'s charger" })
   _ = owner.get("{path}/nights/2027-02-01")
-  Customer { people: [owner], leavers: [(spare, spare.new_request("POST", "/logout", ""))] }
+  logger = key_for(owner, path, "logger")
+  _ = logger.post("{path}/readings", batch("2027-02-01T23:30:00Z", ["7,8,9"]))
+  Customer {
+    people: [owner, logger],
+    refused: [(logger, "/* except /studies/:id/readings /healthz /join /login")],
+    leavers: [(spare, spare.new_request("POST", "/logout", ""))],
+  }
 }
 
 test "each route keeps installers apart" with scenarios {

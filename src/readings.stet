@@ -1,4 +1,4 @@
-// The route to which readings are posted.
+// The route to which a logger, or its installer, posts readings.
 import json { Json }
 import server/http { Request, Response, SignedIn }
 import server/verbs { Verbs }
@@ -11,7 +11,7 @@ import ./study { Settings, invalid }
 import ./units { Amps }
 
 pub fn add_routes(edit router: http.Router<Text>) {
-  router.with(http.Options { max_body: 1 << 20 }, group => {
+  router.with(http.Options { max_body: 1 << 20, caller_kinds: ["_", "team_key"] }, group => {
     group.write("POST /studies/:id/readings", add)
   })
 }
@@ -30,7 +30,7 @@ const clock_tolerance = 5m
 // Saves all of the readings, or none.
 fn add(caller: SignedIn<Text>, request: Request, id: Str, batch: Batch) -> Response {
   database.write(request, caller, (state, tx) => {
-    permit = access.permit(state, caller, id)
+    permit = access.permit_with_key(state, tx.members, caller, id, :logger)
     recording.save(edit state, permit, place(batch.readings, permit.study.settings, tx.now))
     http.empty(204)
   })

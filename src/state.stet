@@ -1,10 +1,11 @@
 // The stored data, and the rules that it follows. Each change is synced to disk before its response
 // is sent.
+import server/api_keys
 import server/private_rows { Private }
 import server/saved_state { Tx }
 import server/store
 import ./block { Block }
-import ./study { Study }
+import ./study { Holder, Study }
 
 pub data StudyIndexes { installer: store.Index<Text> }
 
@@ -26,17 +27,24 @@ const max_blocks = 100_000  // Full, these hold 60 million readings.
 
 pub const database = saved_state.Database<State>.new()
 
-pub fn State.remove_study(edit self, installer: Str, id: Str) {
+pub fn State.remove_study(edit self, edit tx: Tx, installer: Str, id: Str) {
   State { studies: _, blocks: _ } = self  // A new table won't compile until it's listed here.
   for key in @blocks.keys_in(:under((installer, id))) { @blocks.remove(key) }
+  for holder in Holder.all { api_keys.revoke_team_keys(edit tx, holder.team(id)) }
   @studies.remove(id)
 }
 
 // Deletes one of a removed installer's studies. Returns false if there were none left.
-pub fn State.remove_some_of(edit self, installer: Str) -> Bool {
+pub fn State.remove_a_study(edit self, edit tx: Tx) -> Bool {
+  installer = copy tx.user_id
   [id] = @studies.all_with_key(it => it.installer, installer).limit(1).keys() else return false
-  @remove_study(installer, id)
+  @remove_study(edit tx, installer, id)
   true
+}
+
+fn is_logger_of(tx: Tx, study_id: Str) -> Bool {
+  team = Holder.logger.team(study_id)
+  api_keys.list(tx.members, :team(team)).any(key => "key:{key.id}" == tx.user_id)
 }
 
 pub State is saved_state.Stored {
@@ -52,11 +60,11 @@ pub State is saved_state.Stored {
     tx.guard_rule("only its installer can add, change or delete a study", only_own)
 
     own_blocks = blocks.all_changes(before.blocks, ((installer, id, _), _, row) => {
-      installer == tx.user_id
+      (installer == tx.user_id or is_logger_of(tx, id))
         and (row is none or (row?.owner == installer and studies.get(id)?.owner == installer))
     })
 
-    tx.guard_rule("only its installer can change a study's readings", own_blocks)
+    tx.guard_rule("only its installer or logger can change a study's readings", own_blocks)
 
     leaves_nothing = studies.all_changes(before.studies, (id, _, row) => {
       row is not none or blocks.count_under((tx.user_id, id)) == 0

@@ -25,9 +25,14 @@ fn put_block(edit state: State, study_id: Str, number: Int, load: Load) {
   state.blocks.put(("ann", study_id, number), Private("ann", saved))
 }
 
+fn delete_study(edit state: State) {
+  var tx = saved_state.fake_tx("ann", Moment.epoch())
+  state.remove_study(edit tx, "ann", "0")
+}
+
 test "only its installer can add, change or delete a study" {
-  expect is_allowed("ann", state => state.remove_study("ann", "0"))
-  expect not is_allowed("bo", state => state.remove_study("ann", "0"))
+  expect is_allowed("ann", state => delete_study(edit state))
+  expect not is_allowed("bo", state => delete_study(edit state))
   expect not is_allowed("bo", state => put_study(edit state, "bo", 0))
   expect not is_allowed("bo", state => put_study(edit state, "ann", 1))
 }
@@ -37,9 +42,10 @@ test "an installer has at most 1,000 studies" {
   expect not is_allowed("ann", state => for i in 1..1_001 { put_study(edit state, "ann", i) })
 }
 
-test "only its installer can change a study's readings" {
+test "only its installer or logger can change a study's readings" {
   expect is_allowed("ann", state => put_block(edit state, "0", 1, [1, 1, 1]))
   expect not is_allowed("bo", state => put_block(edit state, "0", 1, [1, 1, 1]))
+  expect not is_allowed("key:1", state => put_block(edit state, "0", 1, [1, 1, 1]))
   expect not is_allowed("ann", state => put_block(edit state, "no such study", 1, [1, 1, 1]))
 }
 
@@ -48,20 +54,21 @@ test "a reading is never lost or lowered while its study exists" {
   expect not is_allowed("ann", state => put_block(edit state, "0", 0, [4.999, 1, 1]))
   expect not is_allowed("ann", state => put_block(edit state, "0", 0, [none, 1, 1]))
   expect not is_allowed("ann", state => state.blocks.remove(("ann", "0", 0)))
-  expect is_allowed("ann", state => _ = state.remove_some_of("ann"))
+  expect is_allowed("ann", state => delete_study(edit state))
 }
 
 test "a deleted study leaves no readings behind" {
   expect not is_allowed("ann", state => state.studies.remove("0"))
 }
 
-test "a removed installer's rows are deleted in batches, and nobody else's are" {
+test "a removed installer's rows are deleted, and nobody else's are" {
   var state = State {}
   put_study(edit state, "ann", 0)
   put_study(edit state, "ann", 2)
   for number in 0..501 { put_block(edit state, "0", number, [1, 1, 1]) }
   put_study(edit state, "bo", 1)
   state.blocks.put(("bo", "1", 0), Private("bo", Block.empty()))
-  while state.remove_some_of("ann") {}
+  var tx = saved_state.fake_tx("ann", Moment.epoch())
+  while state.remove_a_study(edit tx) {}
   expect state.studies.all().keys() == ["1"] and state.blocks.all().keys() == [("bo", "1", 0)]
 }

@@ -95,9 +95,9 @@ fn amend(
 }
 
 fn delete(caller: SignedIn<Text>, request: Request, id: Str) -> Response {
-  database.write(request, caller, (state, _) => {
+  database.write(request, caller, (state, tx) => {
     permit = access.permit(state, caller, id)
-    state.remove_study(permit.installer(), id)
+    state.remove_study(edit tx, permit.installer(), id)
     http.empty(204)
   })
 }

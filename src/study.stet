@@ -28,6 +28,18 @@ pub data Settings is Json {
 pub data Candidate { id: Text, charger: Charger }
 pub data Study { settings: Settings, candidates: List<Candidate> = [] }
 
+// Someone whom the installer can give a key to one study.
+pub type Holder = logger | homeowner
+pub Holder is Json
+
+// The owner of that key, as server/api_keys knows it. Stored keys depend on these words.
+pub fn Holder.team(self, study_id: Str) -> Text {
+  match self {
+    :logger => "logger:{study_id}"
+    :homeowner => "homeowner:{study_id}"
+  }
+}
+
 // Fails with 400 unless the fields make sense together.
 pub fn Settings.validate(self) {
   _ = error.check_field("time_zone", tzdata.load(@time_zone), "must be a name like Europe/Berlin")
