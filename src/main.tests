@@ -302,6 +302,29 @@ test "a logger's key only adds readings, and only to its own study" with scenari
   })
 }
 
+test "a homeowner sees how many nights would have met their needs, and nothing else"
+    with scenarios {
+  with_server(() => {
+    ann = sign_up("ann")
+    (path, other) = (logged_study(ann), new_study(ann))
+    _ = new_charger(ann, path, slow_three_phase())
+    homeowner = key_for(ann, path, "homeowner")
+
+    summary = homeowner.get("{path}/summary")
+    expect summary.body == ann.get("{path}/summary").body
+    expect summary.text_at("chargers.0.verdict")
+      == "You would have had your 7 kWh on 2 of 3 nights. We can't tell about 1 night with gaps in the log."
+    for (need, met) in [("11.04", 2), ("11.041", 1), ("30", 0)] {
+      expect homeowner.get("{path}/summary?need_kwh={need}").int_at("chargers.0.nights_met") == met
+    }
+
+    expect homeowner.get("{path}/summary?need_kwh=0").status() == 400
+    expect homeowner.get("{other}/summary").status() == 404
+    expect homeowner.get("{path}/nights").status() == 401
+    expect key_for(ann, path, "logger").get("{path}/summary").status() == 404
+  })
+}
+
 type Ending = replaced | revoked | study_deleted | account_deleted
 
 test "a key ends when it's replaced or revoked, or with its study or its installer" with scenarios {
@@ -374,11 +397,14 @@ fn set_up_customer(name: Str) -> Customer {
   _ = owner.post("{path}/readings", batch("2027-02-01T23:00:00Z", ["1,2,3", "4,5,6"]))
   _ = new_charger(owner, path, Charger { ..wallbox(), name: "{name}'s charger" })
   _ = owner.get("{path}/nights/2027-02-01")
-  logger = key_for(owner, path, "logger")
+  (logger, homeowner) = (key_for(owner, path, "logger"), key_for(owner, path, "homeowner"))
   _ = logger.post("{path}/readings", batch("2027-02-01T23:30:00Z", ["7,8,9"]))
   Customer {
-    people: [owner, logger],
-    refused: [(logger, "/* except /studies/:id/readings /healthz /join /login")],
+    people: [owner, logger, homeowner],
+    refused: [
+      (logger, "/* except /studies/:id/readings /healthz /join /login"),
+      (homeowner, "/* except /studies/:id/summary /healthz /join /login"),
+    ],
     leavers: [(spare, spare.new_request("POST", "/logout", ""))],
   }
 }

@@ -2,7 +2,7 @@
 import json { Json }
 import ./charger { Charger }
 import ./study { Settings }
-import ./units { Amps, Energy, Load, Phase }
+import ./units { Amps, Energy, Load, Need, Phase }
 
 // A night has a `gap` if any reading of any phase is missing, however much the car would have got.
 pub type Outcome = met | short | gap
@@ -102,4 +102,14 @@ pub fn add_up(nights: [Night]) -> Totals {
     worst_night_kwh: logged.map(night => night.energy_kwh).min(),
     interruptions: logged.sum(night => night.interruptions),
   }
+}
+
+// For a homeowner, who shouldn't mistake a faulty logger for a weak supply.
+pub fn Totals.in_words(self, need: Need) -> Text {
+  if @nights == 0 { return "No night of the study is over yet." }
+  kwh = need.text().without_trailing_zeros()
+  met =
+    "You would have had your {kwh} kWh on {@nights_met} of {@nights.with_noun("night", "nights")}."
+  if @nights_with_gaps == 0 { return met }
+  "{met} We can't tell about {@nights_with_gaps.with_noun("night", "nights")} with gaps in the log."
 }

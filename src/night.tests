@@ -56,3 +56,9 @@ test "nights with gaps add nothing to the totals" {
 
   expect add_up(nights[2..]).worst_night_kwh is none
 }
+
+test "totals are put in a homeowner's words" {
+  expect add_up([]).in_words(20) == "No night of the study is over yet."
+  expect add_up([night_with(20, [])]).in_words(20)
+    == "You would have had your 20 kWh on 0 of 1 night."
+}

@@ -12,22 +12,25 @@ import ./charger { Charger }
 import ./night { Night, Totals, add_up, replay_night }
 import ./recording
 import ./state { database, State }
-import ./study { Candidate, Study }
-import ./units { Amps }
+import ./study { Candidate, Settings, Study }
+import ./units { Amps, Need }
 
 pub fn add_routes(edit router: http.Router<Text>) {
   router.with(http.Options { slow: :finish }, group => {
     group.read("GET /studies/:id/comparison", compare)
     group.read("GET /studies/:id/nights", list_nights)
     group.read("GET /studies/:id/nights/:date", show_night)
+    group.with(http.Options { caller_kinds: ["_", "team_key"] }, shared => {
+      shared.read("GET /studies/:id/summary", summarize)
+    })
   })
 }
 
 // One night's result for each candidate, in the order that they were added.
 data Replayed { date: Date, results: List<Night> }
 
-fn replay_study(state: State, permit: Permit, now: Moment) -> List<Replayed> {
-  Study { settings, candidates } = permit.study
+fn replay_study(state: State, permit: Permit, settings: Settings, now: Moment) -> List<Replayed> {
+  candidates = permit.study.candidates
   Calendar(settings).past_nights(now).map(past => {
     loads = recording.loads(state, permit, past.span)
     results = candidates.map(candidate => replay_night(settings, candidate.charger, loads))
@@ -42,7 +45,7 @@ fn compare(caller: SignedIn<Text>, request: Request, id: Str) -> Comparison {
   now = Clock.now()
   database.read(request, state => {
     permit = access.permit(state, caller, id)
-    nights = replay_study(state, permit, now)
+    nights = replay_study(state, permit, permit.study.settings, now)
     var chargers = List<Compared>()
     for index, candidate in permit.study.candidates {
       totals = add_up(nights.map(replayed => replayed.results[index]))
@@ -54,6 +57,33 @@ fn compare(caller: SignedIn<Text>, request: Request, id: Str) -> Comparison {
     }
 
     Comparison { chargers }
+  })
+}
+
+// A homeowner can ask about another need than the study's, without changing it.
+data WhatIf is http.Query { need_kwh: Need? }
+
+data Verdict is Json { name: Text, nights_met: Int, nights: Int, verdict: Text }
+data Summary is Json { name: Text, need_kwh: Need, chargers: List<Verdict> }
+
+fn summarize(caller: SignedIn<Text>, request: Request, id: Str, what_if: WhatIf) -> Summary {
+  (now, members) = (Clock.now(), database.members())
+  database.read(request, state => {
+    permit = access.permit_with_key(state, members, caller, id, :homeowner)
+    need_kwh = what_if.need_kwh else permit.study.settings.need_kwh
+    nights = replay_study(state, permit, Settings { ..permit.study.settings, need_kwh }, now)
+    var chargers = List<Verdict>()
+    for index, candidate in permit.study.candidates {
+      totals = add_up(nights.map(replayed => replayed.results[index]))
+      chargers.push(Verdict {
+        name: candidate.charger.name,
+        nights_met: totals.nights_met,
+        nights: totals.nights,
+        verdict: totals.in_words(need_kwh),
+      })
+    }
+
+    Summary { name: permit.study.settings.name, need_kwh, chargers }
   })
 }
 
@@ -71,7 +101,7 @@ fn list_nights(caller: SignedIn<Text>, request: Request, id: Str) -> Nights {
   now = Clock.now()
   database.read(request, state => {
     permit = access.permit(state, caller, id)
-    nights = replay_study(state, permit, now).map(replayed => {
+    nights = replay_study(state, permit, permit.study.settings, now).map(replayed => {
       var chargers = List<ChargerNight>()
       for index, candidate in permit.study.candidates {
         chargers.push(charger_night(candidate, replayed.results[index]))
