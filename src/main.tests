@@ -9,8 +9,11 @@ import server/scenarios {
 }
 import server/two_worlds
 import ./charger { Charger }
+import ./model { Box, Level }
 import ./samples { home, moment, wallbox }
 import ./study
+import ./units
+import ./block
 
 fn with_server(scenario: fn()) { scenarios.run(main, scenario) }
 
@@ -369,6 +372,70 @@ test "whatever fails, acknowledged readings are kept, and sending them again doe
     merged = ann.get("{path}/nights/2027-02-01")
     expect merged.json_at("house_amps.0") == "[7.000,7.000,7.000]"
     expect merged.json_at("house_amps.1") == "[2.000,1.000,1.000]"
+  })
+}
+
+type Pattern = List<[Level; 3]> where 1 <= it.size <= 12
+type Minute = Int where 0 <= it < 120
+
+data PlainReading is json.Json { at: Moment, amps: List<Int?> }
+data PlainBatch is json.Json { readings: List<PlainReading> }
+
+// This follows readings from the request, through the store, to each report. Its night
+// lies across two blocks.
+test "the reports agree with a plain model" (
+  pattern: Pattern,
+  hole: (Minute, units.Phase)?,
+  box: Box,
+  need_wh: u16,
+) with scenarios {
+  var minutes = List.filled_by(120, at => pattern[at % pattern.size].map(amps => some(Int(amps))))
+  if hole is some((at, phase)) { minutes[at][phase - 1] = none }
+  plug_in = moment("2027-02-05T23:00:00Z")
+  expect plug_in.seconds() / 60 % block.block_size + 120 > block.block_size
+  readings = List.filled_by(120, at => PlainReading { at: plug_in + 1m * at, amps: minutes[at] })
+  need_kwh = units.Energy.units(Int(need_wh) + 1)
+  expected = model.charge(box, 25, minutes)
+
+  with_server(() => {
+    ann = sign_up("ann")
+    path = new_study(ann, study.Settings {
+      ..home(),
+      interval_seconds: 60,
+      last_day: samples.date("2027-02-06"),
+      need_kwh,
+    })
+
+    _ = new_charger(ann, path, Charger {
+      name: "Generated",
+      phases: box.phases().map(phase => units.Phase(phase)),
+      min_amps: units.Current(box.min_amps()),
+      max_amps: units.Current(box.max_amps()),
+      restart_delay_seconds: box.delay_seconds,
+    })
+
+    _ = ann.post("{path}/readings", json.encode(PlainBatch { readings: readings.reversed() }))
+
+    night = ann.get("{path}/nights/2027-02-05")
+    expect json.decode<List<units.Current>>(night.json_at("chargers.0.amps"))
+      == expected.amps.map(amps => units.Current(amps))
+    expect night.json_at("chargers.0.energy_kwh")
+      == "{units.Energy.units(expected.watt_minutes / 60)}"
+    expect night.int_at("chargers.0.interruptions") == expected.interruptions
+
+    is_met = hole is none and expected.watt_minutes >= (Int(need_wh) + 1) * 60
+    expect ann.get("{path}/summary").int_at("chargers.0.nights_met") == Int(is_met)
+
+    found = ann.get("{path}/peaks?minutes=10")
+    for phase in 1..=3 {
+      total = model.busiest_ten(minutes, phase)
+      if total == 0 {
+        expect found.int_at("phases.{phase - 1}.peaks.size") == 0
+      } else {
+        expect found.json_at("phases.{phase - 1}.peaks.0.average_amps")
+          == "{units.Current.units(total * 100)}"
+      }
+    }
   })
 }
 
