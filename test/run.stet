@@ -1,4 +1,5 @@
-// Checks the built server on real sockets and files.
+// Runs the largest study through the built server: 46 days of three phases at a reading a second,
+// with 20 chargers and nights of almost 24 hours. It logs how long each step takes.
 import exec
 import json { Json }
 import settings
@@ -9,11 +10,30 @@ data Login is Json { name: Text, password: Text }
 data Joined is Json { token: Text }
 data Made is Json { id: Text }
 
-const home = """
-  \{"name": "12 Elm Road", "time_zone": "UTC", "phases": 3, "volts": 230, "limit_amps": 25,
-   "interval_seconds": 1, "first_day": "2025-01-01", "last_day": "2025-02-15",
-   "plug_in": "12:00", "leave": "11:59:59", "need_kwh": 20}
-  """
+const home: Str = `
+  {"name": "12 Elm Road", "time_zone": "UTC", "phases": 3, "volts": 230,
+  "limit_amps": 25, "interval_seconds": 1, "first_day": "2025-01-01", "last_day": "2025-02-15",
+  "plug_in": "12:00", "leave": "11:59:59", "need_kwh": 20}
+  `
+
+const wallbox: Str = `
+  {"name": "11 kW", "phases": [1, 2, 3], "min_amps": 6, "max_amps": 16,
+  "restart_delay_seconds": 300}
+  `
+
+const first_second = 1_735_689_600
+const seconds = 46 * 86_400
+const batch_size = 2_000
+
+data Reading is Json { at: Moment, amps: [Int; 3] }
+data Batch is Json { readings: List<Reading> }
+
+// A heater runs on phase 2 from 02:55 to 03:10 every night.
+fn reading(second: Int) -> Reading {
+  is_heating = 10_500 <= second % 86_400 < 11_400
+  amps = [second % 7, if is_heating { 22 } else { 3 }, 5]
+  Reading { at: Moment.from_seconds(first_second + second), amps }
+}
 
 // Starts the server, and waits until it says that it's ready.
 fn start() -> exec.Child {
@@ -24,14 +44,59 @@ fn start() -> exec.Child {
   server
 }
 
+fn timed<E>(step: Str, run: fn() fails E) {
+  began = Clock.monotonic()
+  run()
+  Console.print("{step}: {Clock.monotonic() - began}")
+}
+
+fn post_readings(api: web.Client, id: Str, offsets: [Int]) {
+  batch = Batch { readings: offsets.map(reading) }
+  _ = api.post("/studies/{id}/readings", :json(json.encode(batch)))
+}
+
+fn check_report(api: web.Client, path: Url, expected: Str) {
+  timed(expected, () => {
+    body = api.request(path, web.Request { max_body: 64 << 20 }).body
+    if not body.contains(expected) { panic("a report doesn't have {expected}") }
+  })
+}
+
 fn main() {
   url = settings.url("URL") else panic("URL isn't set")
-  var api = web.Client { site: web.site(url) }
-  server = start()
+  var api = web.Client { site: web.site(url), timeout: 60s }, server = start()
   login = Login { name: "ann", password: "a long password" }
   token = api.post_json<Joined>("/join", json.encode(login)).token
   api.auth = web.bearer_from_secret(copy token, url)
-  _ = api.post_json<Made>("/studies", json.encode(json.parse(home).root().tree()))
+  id = api.post_json<Made>("/studies", home).id
+  for _ in 0..20 { _ = api.post_json<Made>("/studies/{id}/chargers", wallbox) }
+
+  timed("all of the readings", () => {
+    for first in 0..seconds by batch_size {
+      post_readings(api, id, List.filled_by(min(batch_size, seconds - first), i => first + i))
+    }
+  })
+
+  timed("a batch that is spread over the whole study", () => {
+    post_readings(api, id, List.filled_by(batch_size, i => i * (seconds / batch_size)))
+  })
+
+  // The readings are really on the disk.
+  _ = exec.stop(server, :kill, 0s)
+  server = start()
+
+  check_report(api, "/studies/{id}", `"last_reading":"2025-02-15T23:59:59+00:00"`)
+  check_report(api, "/studies/{id}/peaks?count=10", `"start":"2025-01-10T02:55:00+00:00"`)
+  check_report(api, "/studies/{id}/peaks?count=10&minutes=1440", `"average_amps":3.198`)
+  check_report(api, "/studies/{id}/comparison", `"interruptions":45`)
+  check_report(api, "/studies/{id}/nights", `"date":"2025-02-14"`)
+
+  // That's 16 A on three phases for all but 901 seconds of a day.
+  check_report(api, "/studies/{id}/nights/2025-02-14", `"energy_kwh":262.196`)
+  check_report(api, "/studies/{id}/summary", "on 45 of 45 nights")
+  timed("deleting", () => {
+    _ = api.request("/studies/{id}", web.Request { method: "DELETE" })
+  })
 
   // On Windows, :term is a kill.
   stopped = exec.stop(server, :term, 10s)
