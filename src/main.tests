@@ -5,8 +5,9 @@ import tasks
 import server/access_test { Customer }
 import server/request_search
 import server/scenarios {
-  Reply, TestClient, anonymous, as_user, day, kill, start, stored_rows, wait,
+  Reply, TestClient, anonymous, as_user, day, kill, power_loss, start, wait,
 }
+import server/scenarios_disk { disk_store_rows }
 import server/two_worlds
 import ./charger { Charger }
 import ./model { Box, Level }
@@ -157,6 +158,24 @@ test "a study can be deleted once, and others keep their readings" with scenario
     statuses = simulate(only: [], () => tasks.map_index(2, _ => ann.delete(doomed).status()))
     expect statuses.sorted() == [204, 404] and ann.get(doomed).status() == 404
     expect ann.get(kept).text_at("last_reading") == "2027-02-01T00:00:00+00:00"
+  })
+}
+
+test "a deleted study's readings are purged, even if the power fails meanwhile" with scenarios {
+  with_server(() => {
+    ann = sign_up("ann")
+    path = new_study(ann, study.Settings { ..home(), interval_seconds: 1 })
+    _ = ann.post("{path}/readings", batch("2027-02-01T00:00:00Z", List.filled(250, "1,1,1"[..])))
+    expect disk_store_rows("blocks").size == 250
+
+    expect ann.delete(path).status() == 204
+    kill()
+    expect not disk_store_rows("blocks").is_empty()
+    power_loss()
+    start([])
+    expect ann.get(path).status() == 404
+    wait(1m)
+    expect disk_store_rows("blocks").is_empty() and disk_store_rows("purges").is_empty()
   })
 }
 
@@ -454,6 +473,7 @@ test "an old session needs the password to delete the account, and other install
     expect ann.call("DELETE", "/me", `{"password":"ann password"}`).status() == 204
     wait(1m)
     expect ann.get("/studies").status() == 401 and bo.get("/studies").int_at("studies.size") == 1
+    expect disk_store_rows("studies").size == 1 and disk_store_rows("blocks").size == 1
   })
 }
 

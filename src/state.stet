@@ -13,12 +13,23 @@ pub StudyIndexes is store.Indexes<Text, Private<Study>> {
   fn add_keys(edit self, _id: Text, stored: Private<Study>) { @installer.add(stored.owner) }
 }
 
+// A deleted study whose readings haven't all been removed yet.
+pub data Purge { due: Moment }
+pub data PurgeIndexes { due: store.Due }
+
+pub PurgeIndexes is store.Indexes<(Text, Text), Purge> {
+  fn add_keys(edit self, _key: (Text, Text), purge: Purge) { @due.add(purge.due) }
+}
+
 // A `Private` row belongs to an installer, and can only be looked into through access.stet.
 pub type State {
   pub studies: store.Table<Text, Private<Study>, store.InMemory, StudyIndexes> = store.Table(),
 
   // By installer, study, and first slot divided by the size of a block.
   pub blocks: store.Table<(Text, Text, Int), Private<Block>, store.OnDisk> = store.Table(),
+
+  // By installer and study.
+  pub purges: store.Table<(Text, Text), Purge, store.InMemory, PurgeIndexes> = store.Table(),
 }
 
 pub State is store.Tables
@@ -27,11 +38,27 @@ const max_blocks = 100_000  // Full, these hold 60 million readings.
 
 pub const database = saved_state.Database<State>.new()
 
+// The study is gone at once, and its readings are left for `purge_some`.
 pub fn State.remove_study(edit self, edit tx: Tx, installer: Str, id: Str) {
-  State { studies: _, blocks: _ } = self  // A new table won't compile until it's listed here.
-  for key in @blocks.keys_in(:under((installer, id))) { @blocks.remove(key) }
+  // A new table won't compile until it's listed here.
+  State { studies: _, blocks: _, purges: _ } = self
   for holder in Holder.all { api_keys.revoke_team_keys(edit tx, holder.team(id)) }
   @studies.remove(id)
+  @purges.insert((installer, id), Purge { due: tx.now })
+  tx.allow_when_full()  // This adds a row, but it's how an installer makes room.
+}
+
+// Every logger waits for a change, and a large study's blocks could take longer than one may run.
+const blocks_per_purge = 200
+
+// Removes a batch of a deleted study's readings, and stays due until there are none.
+pub fn State.purge_some(edit self, key: (Text, Text)) {
+  _ = @blocks.remove_range(:under(key), limit: blocks_per_purge)
+  if @blocks.count_under(key) == 0 {
+    @purges.remove(key)
+  } else {
+    _ = @purges.update(key, purge => { purge.due += 1ms })
+  }
 }
 
 // Deletes one of a removed installer's studies. Returns false if there were none left.
@@ -53,24 +80,32 @@ pub State is saved_state.Stored {
   // This runs after every change, whichever route or job made it. If a rule is broken, nothing is
   // saved.
   fn rules(before: State, after: State, edit tx: Tx) {
-    State { studies, blocks } = after  // A new table won't compile until it's listed here.
+    State { studies, blocks, purges } = after  // A new table won't compile until it's listed here.
 
     only_own = studies.all_old_rows(before.studies, row => row.owner == tx.user_id)
       and studies.all_new_values(before.studies, row => row.owner, id => id == tx.user_id)
     tx.guard_rule("only its installer can add, change or delete a study", only_own)
 
+    // A purge has no caller, so anyone may remove a deleted study's blocks.
     own_blocks = blocks.all_changes(before.blocks, ((installer, id, _), _, row) => {
+      if row is none and not studies.has(id) { return true }
       (installer == tx.user_id or is_logger_of(tx, id))
         and (row is none or (row?.owner == installer and studies.get(id)?.owner == installer))
     })
 
     tx.guard_rule("only its installer or logger can change a study's readings", own_blocks)
 
-    leaves_nothing = studies.all_changes(before.studies, (id, _, row) => {
-      row is not none or blocks.count_under((tx.user_id, id)) == 0
+    starts_purge = studies.all_changes(before.studies, (id, _, row) => {
+      row is not none or purges.has((tx.user_id, id))
     })
 
-    tx.guard_rule("a deleted study leaves no readings behind", leaves_nothing)
+    tx.guard_rule("deleting a study starts a purge of its readings", starts_purge)
+
+    leaves_nothing = purges.all_changes(before.purges, (key, _, row) => {
+      row is not none or blocks.count_under(key) == 0
+    })
+
+    tx.guard_rule("a purge leaves no readings behind", leaves_nothing)
 
     nothing_lost = blocks.all_changes(before.blocks, ((installer, id, _), old_row, new_row) => {
       if not studies.has(id) { return true }

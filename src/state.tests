@@ -9,6 +9,10 @@ fn is_allowed(user_id: Str, make_edit: fn(edit State)) -> Bool {
   var before = State {}
   put_study(edit before, "ann", 0)
   put_block(edit before, "0", 0, [5, none, none])
+  is_allowed_in(before, user_id, make_edit)
+}
+
+fn is_allowed_in(before: State, user_id: Str, make_edit: fn(edit State)) -> Bool {
   var after = copy before, tx = saved_state.fake_tx(user_id, Moment.epoch())
   make_edit(edit after)
   saved_state.run_rules(before, after, edit tx)
@@ -59,6 +63,29 @@ test "a reading is never lost or lowered while its study exists" {
 
 test "a deleted study leaves no readings behind" {
   expect not is_allowed("ann", state => state.studies.remove("0"))
+  expect not is_allowed("ann", state => {
+    delete_study(edit state)
+    state.purges.remove(("ann", "0"))
+  })
+}
+
+test "a purge takes a batch at a time, and can't end early" {
+  var state = State {}
+  put_study(edit state, "ann", 0)
+  for number in 0..401 { put_block(edit state, "0", number, [1, 1, 1]) }
+  delete_study(edit state)
+  for left in [201, 1, 0] {
+    expect not is_allowed_in(state, "", after => after.purges.remove(("ann", "0")))
+    expect is_allowed_in(state, "", after => after.purge_some(("ann", "0")))
+    state.purge_some(("ann", "0"))
+    expect state.blocks.size() == left
+  }
+
+  expect state.purges.size() == 0
+}
+
+test "a study that hasn't been deleted can't be purged" {
+  expect not is_allowed(each("ann", ""), state => state.purge_some(("ann", "0")))
 }
 
 test "a removed installer's rows are deleted, and nobody else's are" {
@@ -70,5 +97,6 @@ test "a removed installer's rows are deleted, and nobody else's are" {
   state.blocks.put(("bo", "1", 0), Private("bo", Block.empty()))
   var tx = saved_state.fake_tx("ann", Moment.epoch())
   while state.remove_a_study(edit tx) {}
+  while state.purges.all().keys().first() is some(key) { state.purge_some(key) }
   expect state.studies.all().keys() == ["1"] and state.blocks.all().keys() == [("bo", "1", 0)]
 }

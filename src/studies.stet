@@ -3,6 +3,7 @@ import error
 import format { Flat }
 import json { Json }
 import server/http { Created, Reply, Request, Response, SignedIn }
+import server/jobs
 import server/private_rows { Private }
 import server/verbs { Verbs }
 import ./access
@@ -17,6 +18,13 @@ pub fn add_routes(edit router: http.Router<Text>) {
   router.read("GET /studies/:id", show)
   router.write("PATCH /studies/:id", amend)
   router.write("DELETE /studies/:id", delete)
+  router.background(() => {
+    jobs.when_due(
+      database,
+      state => state.purges.times(it => it.due),
+      (state, _, key) => state.purge_some(key),
+    )
+  })
 }
 
 data StudyResponse is Json { id: Text, settings: Flat<Settings> }
