@@ -5,7 +5,7 @@ import tasks
 import server/access_test { Customer }
 import server/request_search
 import server/scenarios {
-  Reply, TestClient, anonymous, as_user, day, kill, power_loss, start, wait,
+  Reply, TestClient, anonymous, as_user, day, kill, power_loss, set_disk_fault, start, wait,
 }
 import server/scenarios_disk { disk_store_rows }
 import server/two_worlds
@@ -176,6 +176,41 @@ test "a deleted study's readings are purged, even if the power fails meanwhile" 
     expect ann.get(path).status() == 404
     wait(1m)
     expect disk_store_rows("blocks").is_empty() and disk_store_rows("purges").is_empty()
+  })
+}
+
+test "readings that race a deletion aren't left behind" with scenarios {
+  with_server(() => {
+    ann = sign_up("ann")
+    path = new_study(ann)
+    logger = key_for(ann, path, "logger")
+    calls = [
+      logger.new_request("POST", "{path}/readings", batch("2027-02-01T00:00:00Z", ["1,1,1"])),
+      ann.new_request("DELETE", path, ""),
+    ]
+
+    statuses = simulate(only: [], () => tasks.map_index(2, index => calls[index].send().status()))
+
+    // The logger is in time, or its key has ended, or the study goes just after the key is checked.
+    expect statuses is [204 | 401 | 404, 204]
+    wait(1m)
+    expect disk_store_rows("blocks").is_empty()
+  })
+}
+
+test "a logger is told when the disk is full, and can send its readings again" with scenarios {
+  with_server(() => {
+    ann = sign_up("ann")
+    path = new_study(ann)
+    (logger, body) = (key_for(ann, path, "logger"), batch("2027-02-01T00:00:00Z", ["1,1,1"]))
+    set_disk_fault(:full)
+    expect logger.post("{path}/readings", body).status() == 507
+    expect ann.get(path).json_at("last_reading") == "null"
+
+    set_disk_fault(:ok)
+    wait(1m)
+    expect logger.post("{path}/readings", body).status() == 204
+    expect ann.get(path).text_at("last_reading") == "2027-02-01T00:00:00+00:00"
   })
 }
 
