@@ -11,9 +11,9 @@ import ./study { Settings, invalid }
 import ./units { Amps }
 
 pub fn add_routes(edit router: http.Router<Text>) {
-  router.with(http.Options { max_body: 1 << 20, caller_kinds: ["_", "team_key"] }, group => {
-    group.write("POST /studies/:id/readings", add)
-  })
+  // A batch with each reading in a different block takes about 0.4 s.
+  options = http.Options { max_body: 1 << 20, cpu: 2s, caller_kinds: ["_", "team_key"] }
+  router.with(options, group => group.write("POST /studies/:id/readings", add))
 }
 
 // The load during the interval that begins `at`, for each phase in order. A null is a phase that
