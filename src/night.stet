@@ -1,6 +1,6 @@
 // How one night would have gone with a charger, and what a study's nights add up to.
 import json { Json }
-import ./charger { Charger }
+import ./charger { Charger, stops_at }
 import ./study { Settings }
 import ./units { Amps, Energy, Load, Need, Phase }
 
@@ -37,6 +37,30 @@ fn delivered(settings: Settings, charger: Charger, draws: [Amps]) -> Energy {
   Energy.units(exact / millijoules_per_watt_hour)
 }
 
+// The stops before interval `end` at which each of the charger's phases had a reading.
+spec fn logged_stops(charger: Charger, loads: [Load], draws: [Amps], end: Int) -> Int {
+  range_list(0, end).count(at => {
+    stops_at(draws, at)
+      and loads.get(at) is some(load)
+      and every phase in charger.phases { load[phase - 1] is not none }
+  })
+}
+
+fn count_interruptions(charger: Charger, loads: [Load], draws: [Amps]) -> Int {
+  require draws.size == loads.size
+  claim result == logged_stops(charger, loads, draws, draws.size)
+
+  var count = 0
+  for at, amps in draws {
+    invariant count == logged_stops(charger, loads, draws, at)
+
+    has_stopped = at > 0 and draws[at - 1] > 0 and amps == 0
+    if has_stopped and charger.phases.all(phase => loads[at][phase - 1] is not none) { count += 1 }
+  }
+
+  count
+}
+
 // Replays the night whose loads these are, from plugging in to leaving.
 pub fn replay_night(settings: Settings, charger: Charger, loads: [Load]) -> Night {
   spec replayed = charger.replay(settings.limit_amps, settings.interval_seconds, loads)
@@ -48,20 +72,17 @@ pub fn replay_night(settings: Settings, charger: Charger, loads: [Load]) -> Nigh
   claim (result.outcome is :gap) == has_gap
   claim (result.outcome is :met) == (has_enough and not has_gap)
 
+  // The figures that installers compare are those of the replay.
+  claim result.energy_kwh.units == millijoules(settings, charger, replayed) / 3_600_000
+  claim result.interruptions == logged_stops(charger, loads, replayed, loads.size)
+
   // The figure that's shown beside a success is never below the need.
   claim if result.outcome is :met { result.energy_kwh >= settings.need_kwh }
 
   draws = charger.replay(settings.limit_amps, settings.interval_seconds, loads)
   energy_kwh = delivered(settings, charger, draws)
   missing_readings = loads.count(load => not is_logged(load, settings.phases))
-
-  var interruptions = 0
-  for at in 1..draws.size {
-    has_stopped = draws[at - 1] > 0 and draws[at] == 0
-    if has_stopped and charger.phases.all(phase => loads[at][phase - 1] is not none) {
-      interruptions += 1
-    }
-  }
+  interruptions = count_interruptions(charger, loads, draws)
 
   outcome: Outcome = if missing_readings > 0 {
     :gap
