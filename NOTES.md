@@ -24,3 +24,31 @@ SPEC.md is a short brief. These are the readings that were chosen, and each chan
 5. A load that the logger was told is saved is never lost or lowered, until I delete the study.
 6. Nobody sees or changes my study but me. Its logger can only add readings, and its homeowner can
    only see the summary.
+
+## Other rules
+- A study's nights run from the evening of `first_day` to the morning of `last_day`. Each goes by its
+  evening's date, even if the car is plugged in after midnight, and is counted once it's over.
+- A night follows the home's clocks. If they skip or repeat `plug_in` or `leave`, it's the shorter one.
+- One missing reading on any phase makes a night a gap, even on a phase that the charger doesn't use.
+- Nights with gaps add nothing to the comparison's energy, worst night or interruptions.
+- Each night starts afresh, with no restart delay. A delay is rounded up to whole intervals.
+- An interruption is a stop for lack of room. A late start, a missing reading and leaving aren't.
+- Energy is amps times volts at the wall, with no charging losses, rounded down to a watt-hour.
+- Peaks are looked for by day and night, from the first reading to the last, so a log that's shorter
+  than the window has none. A tie goes to the earliest, and an average is rounded up to a milliamp.
+- A reading is refused unless it begins an interval, lies in the study's days, is at most 5 minutes
+  ahead of the server's clock, and has 0 to 1,000 A with at most three decimals. So is its whole batch.
+- Readings may come late, twice or in any order. Of two for the same time and phase the higher is
+  kept, so a false spike can't be taken back.
+- Reports always use the current settings. `phases` and `interval_seconds` can't be changed, and nor
+  can the days or the time zone if that would leave readings out.
+- A study has one key for its logger and one for its homeowner. Each is shown once, and ends when
+  it's replaced or revoked, or with its study.
+- Anyone may sign up as an installer. Someone else's study answers 404.
+- A deleted study is gone at once, and its readings are removed in the background. Deleting an account
+  deletes its studies. Removed data can stay in the store's files for about a day.
+- An interval divides 900 seconds. A study covers 2 to 366 days and at most 4 million intervals, and
+  has up to 20 chargers. A batch has up to 2,000 readings. A report has up to 10 peaks for each phase,
+  over a window of up to a day.
+- An installer has up to 1,000 studies, and room for 60 million readings, or fewer if they're scattered.
+- When the server is busy, a report on a very large study can get 429, and can be asked for again.

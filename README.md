@@ -1,4 +1,83 @@
 # Household Charging Headroom
 
-An HTTP service that records a home's electrical load, and replays each night with a car charger
-added. SPEC.md has the brief, and NOTES.md has the rules.
+An HTTP service that records a home's electrical load on each phase, finds its sustained peaks, and
+replays each night with candidate car chargers. Installers compare energy and interruptions, and
+homeowners see how many nights would have met their needs. NOTES.md has the rules.
+
+## Running it
+    stet build
+    tmp/main
+
+It listens on `HOST` and `PORT` (127.0.0.1:8080), and keeps its data in the folder `DATA` (data).
+If it's reached by a name, list that in `HOSTS`, and put a proxy in front for TLS.
+
+## A small study
+```sh
+call() { curl -s "127.0.0.1:8080$2" -H "Authorization: Bearer $1" ${3+--json} ${3+"$3"}; echo; }
+field() { sed "s/.*\"$1\":\"\([^\"]*\)\".*/\1/"; }
+
+# The installer signs up, describes the home, and adds a charger.
+installer=$(curl -s 127.0.0.1:8080/join --json '{"name": "ann", "password": "a long password"}' |
+  field token)
+study=/studies/$(call $installer /studies '{"name": "12 Elm Road", "time_zone": "Europe/London",
+  "phases": 3, "volts": 230, "limit_amps": 25, "interval_seconds": 900, "first_day": "2026-12-01",
+  "last_day": "2026-12-03", "plug_in": "23:30", "leave": "00:30", "need_kwh": 5}' | field id)
+call $installer $study/chargers '{"name": "11 kW", "phases": [1, 2, 3], "min_amps": 6,
+  "max_amps": 16, "restart_delay_seconds": 300}'
+logger=$(call $installer $study/keys/logger '{}' | field key)
+homeowner=$(call $installer $study/keys/homeowner '{}' | field key)
+
+# The logger posts the first night, and misses the second.
+call $logger $study/readings '{"readings": [
+  {"at": "2026-12-01T23:30:00Z", "amps": [2, 3, 1]},
+  {"at": "2026-12-01T23:45:00Z", "amps": [2, 21.5, 1]},
+  {"at": "2026-12-02T00:00:00Z", "amps": [2, 15, 1]},
+  {"at": "2026-12-02T00:15:00Z", "amps": [2, 3, 1]}]}'
+
+call $installer "$study/peaks?minutes=30&count=1"  # 18.25 A on phase 2, from 23:45 to 00:15
+call $installer $study/comparison                  # 7.245 kWh, with one interruption
+call $homeowner $study/summary
+```
+The summary says: "You would have had your 5 kWh on 1 of 2 nights. We can't tell about 1 night with
+gaps in the log."
+
+## Routes
+Bodies are JSON, and every field in the example is required. `limit_amps` is for each phase, and
+`volts` is between a phase and neutral. A reading is the load for the interval that begins `at`,
+with null for a phase that wasn't measured. A 400 names the `field` that's wrong.
+
+| Route | What it does |
+|-|-|
+| `POST /join`, `/login`, `/logout`; `DELETE /me` | An installer's account |
+| `POST`, `GET /studies` | Creates a study, or lists them. Pass a page's `next` as `?from=` |
+| `GET`, `PATCH`, `DELETE /studies/:id` | A study's settings, and its first and last reading |
+| `POST`, `GET /studies/:id/chargers`; `DELETE …/chargers/:charger_id` | Its candidate chargers |
+| `POST`, `DELETE /studies/:id/keys/logger` or `…/keys/homeowner` | Issues or revokes a key |
+| `POST /studies/:id/readings` | Saves a batch. **The logger's key works here** |
+| `GET /studies/:id/peaks?minutes=15&count=3` | Each phase's sustained peaks |
+| `GET /studies/:id/comparison` | Each charger's nights met, energy and interruptions |
+| `GET /studies/:id/nights` | Each night's outcome: `met`, `short` or `gap` |
+| `GET /studies/:id/nights/:date` | One night's load and charging, reading by reading |
+| `GET /studies/:id/summary` | Nights met, or with `?need_kwh=` for another need. **The homeowner's key works here** |
+| `GET /healthz` | Whether the server is up |
+
+## How it's checked
+**Proved,** for any list of loads:
+- A charger only runs where each phase that it's wired to has a reading, and stays within the limit
+  on each of them separately.
+- It's off, or between its minimum and maximum current, and it stays off for its restart delay. At
+  any other time it takes all that fits.
+- A night's energy and interruptions are those of that replay. The night is met exactly when no
+  reading of any phase is missing and the energy covers the need. Only such nights are counted as met.
+- No window of the chosen length is higher than the first peak, wherever it begins, and each later
+  peak is the highest that doesn't overlap the earlier ones.
+- Merging a reading into the log lowers no load, and makes none up.
+
+**Checked on every change,** which isn't saved otherwise: only its installer changes a study, only
+its installer or logger adds readings, no reading is lost or lowered while its study exists, and
+the removal of a deleted study's readings doesn't end until all are gone.
+
+**Only tested:** finding the loads that those proofs start from (time zones, clock changes, saving
+and reading back), the comparison's total energy and interruptions, and turning results into
+replies. The reports are compared with a plain model, from request to reply. Tests also cover who may
+use each route, crashes, a full disk, callers who act at once, and the largest study.
