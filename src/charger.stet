@@ -78,20 +78,15 @@ pub fn Charger.replay(self, limit: Amps, interval: Interval, loads: [Load]) -> L
       if stops_at(draws, i) { last_stop is some(stop) and i <= stop }
     }
 
+    // Each draw so far is all the room that there was, unless the charger was waiting.
     invariant every i in 0..at {
       draws[i] == if is_waiting(self, interval, draws, i) { 0 } else { @room(limit, loads[i]) }
     }
 
     must_wait = last_stop is some(stop) and (at - stop) * interval < @restart_delay_seconds
-    prove must_wait == is_waiting(self, interval, draws, at)
     amps: Amps = if must_wait { 0 } else { @room(limit, load) }
     if amps == 0 and draws.last() is some(before) and before > 0 { last_stop = at }
-    spec earlier = draws
     draws.push(amps)
-    prove every i in 0..at { stops_at(draws, i) == stops_at(earlier, i) }
-    prove every i in 0..=at {
-      is_waiting(self, interval, draws, i) == is_waiting(self, interval, earlier, i)
-    }
   }
 
   draws

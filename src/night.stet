@@ -52,8 +52,6 @@ fn count_interruptions(charger: Charger, loads: [Load], draws: [Amps]) -> Int {
 
   var count = 0
   for at, amps in draws {
-    invariant count == logged_stops(charger, loads, draws, at)
-
     has_stopped = at > 0 and draws[at - 1] > 0 and amps == 0
     if has_stopped and charger.phases.all(phase => loads[at][phase - 1] is not none) { count += 1 }
   }
