@@ -52,10 +52,11 @@ pub fn State.remove_study(edit self, edit tx: Tx, installer: Str, id: Str) {
 const blocks_per_purge = 200
 
 // Removes a batch of a deleted study's readings, and stays due until there are none.
-pub fn State.purge_some(edit self, key: (Text, Text)) {
+pub fn State.purge_some(edit self, edit tx: Tx, key: (Text, Text)) {
   _ = @blocks.remove_range(:under(key), limit: blocks_per_purge)
   if @blocks.count_under(key) == 0 {
     @purges.remove(key)
+    tx.log_after_commit("purge: removed all readings of study {key.1}")
   } else {
     _ = @purges.update(key, purge => { purge.due += 1ms })
   }

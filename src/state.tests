@@ -34,6 +34,11 @@ fn delete_study(edit state: State) {
   state.remove_study(edit tx, "ann", "0")
 }
 
+fn purge_study(edit state: State) {
+  var tx = saved_state.fake_tx("", Moment.epoch())
+  state.purge_some(edit tx, ("ann", "0"))
+}
+
 test "only its installer can add, change or delete a study" {
   expect is_allowed("ann", state => delete_study(edit state))
   expect not is_allowed("bo", state => delete_study(edit state))
@@ -76,8 +81,8 @@ test "a purge takes a batch at a time, and can't end early" {
   delete_study(edit state)
   for left in [201, 1, 0] {
     expect not is_allowed_in(state, "", after => after.purges.remove(("ann", "0")))
-    expect is_allowed_in(state, "", after => after.purge_some(("ann", "0")))
-    state.purge_some(("ann", "0"))
+    expect is_allowed_in(state, "", after => purge_study(edit after))
+    purge_study(edit state)
     expect state.blocks.size() == left
   }
 
@@ -85,7 +90,7 @@ test "a purge takes a batch at a time, and can't end early" {
 }
 
 test "a study that hasn't been deleted can't be purged" {
-  expect not is_allowed(each("ann", ""), state => state.purge_some(("ann", "0")))
+  expect not is_allowed(each("ann", ""), state => purge_study(edit state))
 }
 
 test "a removed installer's rows are deleted, and nobody else's are" {
@@ -97,6 +102,6 @@ test "a removed installer's rows are deleted, and nobody else's are" {
   state.blocks.put(("bo", "1", 0), Private("bo", Block.empty()))
   var tx = saved_state.fake_tx("ann", Moment.epoch())
   while state.remove_a_study(edit tx) {}
-  while state.purges.all().keys().first() is some(key) { state.purge_some(key) }
+  while state.purges.all().keys().first() is some(key) { state.purge_some(edit tx, key) }
   expect state.studies.all().keys() == ["1"] and state.blocks.all().keys() == [("bo", "1", 0)]
 }

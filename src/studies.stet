@@ -22,7 +22,7 @@ pub fn add_routes(edit router: http.Router<Text>) {
     jobs.when_due(
       database,
       state => state.purges.times(it => it.due),
-      (state, _, key) => state.purge_some(key),
+      (state, tx, key) => state.purge_some(edit tx, key),
     )
   })
 }
