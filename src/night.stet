@@ -73,6 +73,8 @@ pub fn replay_night(settings: Settings, charger: Charger, loads: [Load]) -> Nigh
   // The figures that installers compare are those of the replay.
   claim result.energy_kwh.units == millijoules(settings, charger, replayed) / 3_600_000
   claim result.interruptions == logged_stops(charger, loads, replayed, loads.size)
+  claim result.missing_readings
+    == loads.count(load => any phase in 0..settings.phases { load[phase] is none })
 
   // The figure that's shown beside a success is never below the need.
   claim if result.outcome is :met { result.energy_kwh >= settings.need_kwh }
@@ -108,8 +110,26 @@ pub data Totals {
 pub Totals is Json { writes_null = true }
 
 pub fn add_up(nights: [Night]) -> Totals {
+  claim result.nights == nights.size
   claim result.nights_met == nights.count(night => night.outcome is :met)
+  claim result.nights_short == nights.count(night => night.outcome is :short)
+  claim result.nights_with_gaps == nights.count(night => night.outcome is :gap)
   claim result.nights_met + result.nights_short + result.nights_with_gaps == nights.size
+
+  // A night with a gap adds nothing, and every other night adds all that it has.
+  claim result.energy_kwh.units
+    == nights.sum(night => if night.outcome is :gap { 0 } else { night.energy_kwh.units })
+  claim result.interruptions
+    == nights.sum(night => if night.outcome is :gap { 0 } else { night.interruptions })
+
+  // The worst night is one without a gap, and no such night was worse.
+  claim if result.worst_night_kwh is some(worst) {
+    any night in nights { night.outcome is not :gap and night.energy_kwh == worst }
+  }
+
+  claim every night in nights {
+    night.outcome is :gap or (result.worst_night_kwh is some(worst) and worst <= night.energy_kwh)
+  }
 
   logged = nights.filter(night => night.outcome is not :gap)
   Totals {
