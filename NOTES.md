@@ -43,7 +43,7 @@ SPEC.md is a short brief. These are the readings that were chosen, and each chan
 - Reports always use the current settings. `phases` and `interval_seconds` can't be changed, and nor
   can the days or the time zone if that would leave readings out.
 - A study has one key for its logger and one for its homeowner. Each is shown once, and ends when
-  it's replaced or revoked, or with its study.
+  it's replaced or revoked, or as soon as its study or its installer's account is deleted.
 - Anyone may sign up as an installer. Someone else's study answers 404.
 - A deleted study is gone at once, and its readings are removed in the background. Deleting an account
   deletes its studies. Removed data can stay in the store's files for about a day.

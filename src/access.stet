@@ -38,7 +38,9 @@ pub fn permit_with_key(
   holder: Holder,
 ) -> Permit {
   claim if succeeds {
-    result.reader.owner == caller.id or api_keys.team_of(all, caller) == holder.team(id)
+    result.reader.owner == caller.id
+      or (api_keys.team_of(all, caller) == holder.team(id)
+        and all.get(result.reader.owner) is not none)
   }
 
   claim if succeeds {
@@ -47,6 +49,9 @@ pub fn permit_with_key(
 
   if api_keys.team_of(all, caller) != holder.team(id) { return permit(state, caller, id) }
   stored = error.found(state.studies.get(id))
+
+  // A deleted account's studies, and their keys, are only removed later, in the background.
+  _ = error.found(all.get(stored.owner))
   reader = private_rows.read_as(stored.owner)
   found = stored.read(reader) else panic("it's read as its owner")
   Permit { reader, id, study: found }

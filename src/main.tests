@@ -388,23 +388,78 @@ test "a homeowner sees how many nights would have met their needs, and nothing e
   })
 }
 
+// Calls the one route that `holder`'s key is for, and returns the status.
+fn use_key(client: TestClient, path: Str, holder: study.Holder) -> Int {
+  match holder {
+    :logger => client.post("{path}/readings", batch("2027-02-01T23:00:00Z", ["1,2,3"])).status()
+    :homeowner => client.get("{path}/summary").status()
+  }
+}
+
+table status_with_good_key(holder: study.Holder) -> Int {
+  :logger    => 204
+  :homeowner => 200
+}
+
 type Ending = replaced | revoked | study_deleted | account_deleted
 
 test "a key ends when it's replaced or revoked, or with its study or its installer" with scenarios {
-  ending = each(Ending.all)
+  (ending, ended_holder) = (each(Ending.all), each(study.Holder.all))
   with_server(() => {
     ann = sign_up("ann")
-    path = new_study(ann)
-    logger = key_for(ann, path, "logger")
-    _ = match ending {
-      :replaced => ann.post("{path}/keys/logger", "")
-      :revoked => ann.delete("{path}/keys/logger")
-      :study_deleted => ann.delete(path)
-      :account_deleted => ann.delete("/me")
+    ended_path = new_study(ann)
+    var keys = List<(TestClient, Text, study.Holder)>()
+    for path in [copy ended_path, new_study(ann)] {
+      for holder in study.Holder.all { keys.push((key_for(ann, path, holder.name), path, holder)) }
     }
 
-    wait(1m)
-    expect logger.post("{path}/readings", batch("2027-02-01T23:00:00Z", ["1,2,3"])).status() == 401
+    for (client, path, holder) in keys {
+      expect use_key(client, path, holder) == status_with_good_key(holder)
+    }
+
+    match ending {
+      :replaced => {
+        successor = key_for(ann, ended_path, ended_holder.name)
+        expect use_key(successor, ended_path, ended_holder) == status_with_good_key(ended_holder)
+      }
+      :revoked => {
+        expect ann.delete("{ended_path}/keys/{ended_holder.name}").status() == 204
+      }
+      :study_deleted => { expect ann.delete(ended_path).status() == 204 }
+      :account_deleted => {
+        expect ann.delete("/me").status() == 204
+        wait(1m)  // The account's studies are deleted in the background.
+      }
+    }
+
+    // No other key ends, and a power failure doesn't bring one back.
+    for _ in 0..2 {
+      for (client, path, holder) in keys {
+        has_ended = match ending {
+          :replaced | :revoked => path == ended_path and holder == ended_holder
+          :study_deleted => path == ended_path
+          :account_deleted => true
+        }
+
+        expect use_key(client, path, holder)
+          == if has_ended { 401 } else { status_with_good_key(holder) }
+      }
+
+      power_loss()
+      start([])
+    }
+  })
+}
+
+test "no key works while a deleted account's studies are waiting to be removed" with scenarios {
+  holder = each(study.Holder.all)
+  with_server(() => {
+    ann = sign_up("ann")
+    for _ in 0..20 { _ = new_study(ann) }
+    removed_last = new_study(ann)
+    client = key_for(ann, removed_last, holder.name)
+    expect ann.delete("/me").status() == 204
+    expect use_key(client, removed_last, holder) == 404
   })
 }
 
