@@ -75,6 +75,15 @@ fn is_logger_of(tx: Tx, study_id: Str) -> Bool {
   api_keys.list(tx.members, :team(team)).any(key => "key:{key.id}" == tx.user_id)
 }
 
+// Whether the installer of each block that was added since `before` now has at most `limit`.
+fn State.has_room(self, before: State, limit: Int) -> Bool {
+  @blocks.all_new_values(
+    before.blocks,
+    row => row.owner,
+    installer => { @blocks.count_under(installer) <= limit },
+  )
+}
+
 pub State is saved_state.Stored {
   keeps_members = true
 
@@ -123,15 +132,9 @@ pub State is saved_state.Stored {
       message: "You have 1,000 studies. Delete one first.",
     )
 
-    // The installer of a block that was added or edited has room for it.
-    has_room = blocks.all_new_values(
-      before.blocks,
-      row => row.owner,
-      installer => { blocks.count_under(installer) <= max_blocks },
-    )
     tx.guard_rule(
       "an installer has at most 100,000 blocks",
-      has_room,
+      after.has_room(before, max_blocks),
       message: "There is no room for more readings. Delete an old study first.",
     )
   }

@@ -1,5 +1,6 @@
 // These tests break each rule in `State.rules` on purpose. The routes never do, so nothing else
-// would notice if a rule were weakened or removed.
+// would notice if a rule were weakened or removed. An installer's room is tried here with a small
+// limit, and test/room.stet reaches the real one.
 import ./samples { home }
 import ./units { Load }
 
@@ -49,6 +50,20 @@ test "only its installer can add, change or delete a study" {
 test "an installer has at most 1,000 studies" {
   expect is_allowed("ann", state => for i in 1..1_000 { put_study(edit state, "ann", i) })
   expect not is_allowed("ann", state => for i in 1..1_001 { put_study(edit state, "ann", i) })
+}
+
+test "an installer's room is shared by their studies, and by nobody else's" {
+  var before = State {}
+  put_block(edit before, "0", 0, [1, 1, 1])
+  for number in 0..2 {
+    before.blocks.put(("anna", "2", number), Private("anna", Block.empty()))
+  }
+
+  var after = copy before
+  put_block(edit after, "0", 1, [1, 1, 1])
+  expect after.has_room(before, 2)
+  put_block(edit after, each("0", "1"), 2, [1, 1, 1])
+  expect not after.has_room(before, 2)
 }
 
 test "only its installer or logger can change a study's readings" {

@@ -2,13 +2,9 @@
 // with 20 chargers and nights of almost 24 hours. It logs how long each step takes.
 import exec
 import json { Json }
-import settings
 import unix
 import web
-
-data Login is Json { name: Text, password: Text }
-data Joined is Json { token: Text }
-data Made is Json { id: Text }
+import ./built_server { Made, sign_up, start }
 
 const home: Str = `
   {"name": "12 Elm Road", "time_zone": "UTC", "phases": 3, "volts": 230,
@@ -35,15 +31,6 @@ fn reading(second: Int) -> Reading {
   Reading { at: Moment.from_seconds(first_second + second), amps }
 }
 
-// Starts the server, and waits until it says that it's ready.
-fn start() -> exec.Child {
-  program = settings.program("PROGRAM") else panic("PROGRAM isn't set")
-  options = exec.Start { output: :pipe, error: :inherit, overrides: exec.any_environment() }
-  :started(server) = exec.start(program, options) else panic("the server didn't start")
-  if Exec.stream(server, :output)?.next() is none { panic("the server didn't start") }
-  server
-}
-
 fn timed<E>(step: Str, run: fn() fails E) {
   began = Clock.monotonic()
   run()
@@ -63,11 +50,8 @@ fn check_report(api: web.Client, path: Url, expected: Str) {
 }
 
 fn main() {
-  url = settings.url("URL") else panic("URL isn't set")
-  var api = web.Client { site: web.site(url), timeout: 60s }, server = start()
-  login = Login { name: "ann", password: "a long password" }
-  token = api.post_json<Joined>("/join", json.encode(login)).token
-  api.auth = web.bearer_from_secret(copy token, url)
+  var server = start()
+  api = sign_up("ann")
   id = api.post_json<Made>("/studies", home).id
   for _ in 0..20 { _ = api.post_json<Made>("/studies/{id}/chargers", wallbox) }
 
