@@ -4,20 +4,20 @@
 import ./samples { home }
 import ./units { Load }
 
-// Returns whether the rules let `user_id` make this edit, starting from a State in which Ann has
-// the study "0", with a reading of 5 A.
-fn is_allowed(user_id: Str, make_edit: fn(edit State)) -> Bool {
+// The first rule that `user_id` breaks with this edit, starting from a State in which Ann has the
+// study "0", with a reading of 5 A.
+fn broken_rule(user_id: Str, make_edit: fn(edit State)) -> Text? {
   var before = State {}
   put_study(edit before, "ann", 0)
   put_block(edit before, "0", 0, [5, none, none])
-  is_allowed_in(before, user_id, make_edit)
+  broken_rule_in(before, user_id, make_edit)
 }
 
-fn is_allowed_in(before: State, user_id: Str, make_edit: fn(edit State)) -> Bool {
+fn broken_rule_in(before: State, user_id: Str, make_edit: fn(edit State)) -> Text? {
   var after = copy before, tx = saved_state.fake_tx(user_id, Moment.epoch())
   make_edit(edit after)
   saved_state.run_rules(before, after, edit tx)
-  tx.broken_rule is none
+  tx.broken_rule.map(rule => "{rule.text()}")
 }
 
 fn put_study(edit state: State, owner: Str, number: Int) {
@@ -41,15 +41,17 @@ fn purge_study(edit state: State) {
 }
 
 test "only its installer can add, change or delete a study" {
-  expect is_allowed("ann", state => delete_study(edit state))
-  expect not is_allowed("bo", state => delete_study(edit state))
-  expect not is_allowed("bo", state => put_study(edit state, "bo", 0))
-  expect not is_allowed("bo", state => put_study(edit state, "ann", 1))
+  rule = "only its installer can add, change or delete a study"
+  expect broken_rule("ann", state => delete_study(edit state)) is none
+  expect broken_rule("bo", state => delete_study(edit state)) == rule
+  expect broken_rule("bo", state => put_study(edit state, "bo", 0)) == rule
+  expect broken_rule("bo", state => put_study(edit state, "ann", 1)) == rule
 }
 
 test "an installer has at most 1,000 studies" {
-  expect is_allowed("ann", state => for i in 1..1_000 { put_study(edit state, "ann", i) })
-  expect not is_allowed("ann", state => for i in 1..1_001 { put_study(edit state, "ann", i) })
+  rule = "You have 1,000 studies. Delete one first."
+  expect broken_rule("ann", state => for i in 1..1_000 { put_study(edit state, "ann", i) }) is none
+  expect broken_rule("ann", state => for i in 1..1_001 { put_study(edit state, "ann", i) }) == rule
 }
 
 test "an installer's room is shared by their studies, and by nobody else's" {
@@ -67,36 +69,40 @@ test "an installer's room is shared by their studies, and by nobody else's" {
 }
 
 test "only its installer or logger can change a study's readings" {
-  expect is_allowed("ann", state => put_block(edit state, "0", 1, [1, 1, 1]))
-  expect not is_allowed("bo", state => put_block(edit state, "0", 1, [1, 1, 1]))
-  expect not is_allowed("key:1", state => put_block(edit state, "0", 1, [1, 1, 1]))
-  expect not is_allowed("ann", state => put_block(edit state, "no such study", 1, [1, 1, 1]))
+  rule = "only its installer or logger can change a study's readings"
+  expect broken_rule("ann", state => put_block(edit state, "0", 1, [1, 1, 1])) is none
+  expect broken_rule("bo", state => put_block(edit state, "0", 1, [1, 1, 1])) == rule
+  expect broken_rule("key:1", state => put_block(edit state, "0", 1, [1, 1, 1])) == rule
+  expect broken_rule("ann", state => put_block(edit state, "no such study", 1, [1, 1, 1])) == rule
 }
 
 test "a reading is never lost or lowered while its study exists" {
-  expect is_allowed("ann", state => put_block(edit state, "0", 0, [6, 1, none]))
-  expect not is_allowed("ann", state => put_block(edit state, "0", 0, [4.999, 1, 1]))
-  expect not is_allowed("ann", state => put_block(edit state, "0", 0, [none, 1, 1]))
-  expect not is_allowed("ann", state => state.blocks.remove(("ann", "0", 0)))
-  expect is_allowed("ann", state => delete_study(edit state))
+  rule = "a reading is never lost or lowered while its study exists"
+  expect broken_rule("ann", state => put_block(edit state, "0", 0, [6, 1, none])) is none
+  expect broken_rule("ann", state => put_block(edit state, "0", 0, [4.999, 1, 1])) == rule
+  expect broken_rule("ann", state => put_block(edit state, "0", 0, [none, 1, 1])) == rule
+  expect broken_rule("ann", state => state.blocks.remove(("ann", "0", 0))) == rule
+  expect broken_rule("ann", state => delete_study(edit state)) is none
 }
 
 test "a deleted study leaves no readings behind" {
-  expect not is_allowed("ann", state => state.studies.remove("0"))
-  expect not is_allowed("ann", state => {
+  rule = "deleting a study starts a purge of its readings"
+  expect broken_rule("ann", state => state.studies.remove("0")) == rule
+  expect rule == broken_rule("ann", state => {
     delete_study(edit state)
     state.purges.remove(("ann", "0"))
   })
 }
 
 test "a purge takes a batch at a time, and can't end early" {
+  rule = "a purge leaves no readings behind"
   var state = State {}
   put_study(edit state, "ann", 0)
   for number in 0..401 { put_block(edit state, "0", number, [1, 1, 1]) }
   delete_study(edit state)
   for left in [201, 1, 0] {
-    expect not is_allowed_in(state, "", after => after.purges.remove(("ann", "0")))
-    expect is_allowed_in(state, "", after => purge_study(edit after))
+    expect broken_rule_in(state, "", after => after.purges.remove(("ann", "0"))) == rule
+    expect broken_rule_in(state, "", after => purge_study(edit after)) is none
     purge_study(edit state)
     expect state.blocks.size() == left
   }
@@ -105,7 +111,10 @@ test "a purge takes a batch at a time, and can't end early" {
 }
 
 test "a study that hasn't been deleted can't be purged" {
-  expect not is_allowed(each("ann", ""), state => purge_study(edit state))
+  expect broken_rule("ann", state => purge_study(edit state))
+    == "a reading is never lost or lowered while its study exists"
+  expect broken_rule("", state => purge_study(edit state))
+    == "only its installer or logger can change a study's readings"
 }
 
 test "a removed installer's rows are deleted, and nobody else's are" {
