@@ -22,6 +22,7 @@ SPEC.md is a short brief. These are the readings that were chosen, and each chan
 3. A night with a gap in the log is never counted as one that met my driving needs.
 4. A peak is never missed because it straddles the hour.
 5. A load that the logger was told is saved is never lost or lowered, until I delete the study.
+   No change of its phases, interval, days or time zone hides that load or gives it another meaning.
 6. Nobody sees or changes my study but me. Its logger can only add readings, and its homeowner can
    only see the summary.
 

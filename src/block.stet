@@ -1,5 +1,6 @@
 // Readings as they're stored: a row for each run of slots.
-import ./units { Amps, Load }
+import ./calendar { Span }
+import ./units { Amps, Load, Phase }
 
 // Stored keys depend on this, so changing it takes a migration.
 pub const block_size = 600
@@ -43,5 +44,14 @@ fn covers(kept: Amps?, reading: Amps?) -> Bool {
 pub fn Block.keeps_all_of(self, earlier: Block) -> Bool {
   every at in 0..block_size {
     every phase in 0..3 { covers(@loads[at][phase], earlier.loads[at][phase]) }
+  }
+}
+
+// Whether each reading is in `period` and on one of the first `phases`, if this is block `number`.
+pub fn Block.lies_within(self, number: Int, period: Span, phases: Phase) -> Bool {
+  every at, load in @loads {
+    every phase in 0..3 {
+      load[phase] is none or (phase < phases and period.has(number * block_size + at))
+    }
   }
 }

@@ -147,6 +147,21 @@ test "settings can change, unless that would misread or hide readings" with scen
   })
 }
 
+test "of a reading and a change of days that would leave it out, only the first is saved"
+    with scenarios {
+  with_server(() => {
+    ann = sign_up("ann")
+    path = new_study(ann)
+    calls = [
+      ann.new_request("POST", "{path}/readings", batch("2027-02-04T12:00:00Z", ["1,1,1"])),
+      ann.new_request("PATCH", path, `{"last_day":"2027-02-03"}`),
+    ]
+
+    statuses = simulate(only: [], () => tasks.map_index(2, index => calls[index].send().status()))
+    expect statuses is [204, 409] | [400, 200]
+  })
+}
+
 test "a study can be deleted once, and others keep their readings" with scenarios {
   with_server(() => {
     ann = sign_up("ann")

@@ -4,8 +4,9 @@ import server/api_keys
 import server/private_rows { Private }
 import server/saved_state { Tx }
 import server/store
-import ./block { Block }
-import ./study { Holder, Study }
+import ./block { Block, block_size }
+import ./calendar { Calendar }
+import ./study { Holder, Settings, Study }
 
 pub data StudyIndexes { installer: store.Index<Text> }
 
@@ -75,6 +76,21 @@ fn is_logger_of(tx: Tx, study_id: Str) -> Bool {
   api_keys.list(tx.members, :team(team)).any(key => "key:{key.id}" == tx.user_id)
 }
 
+// Only the rules may call this, as main.stet claims.
+fn contents<T>(row: Private<T>) -> read T {
+  row.read(private_rows.read_as(row.owner)) else panic("it's read as its owner")
+}
+
+// Whether the study's days include all of its saved readings. A large study has thousands of
+// blocks, so this skips those that lie between the first day's and the last's.
+fn State.days_cover_readings(self, installer: Str, id: Str, settings: Settings) -> Bool {
+  period = Calendar(settings).period()
+  early = @blocks.all().under((installer, id)).through((installer, id, period.start / block_size))
+  late = @blocks.all().under((installer, id)).from((installer, id, period.end / block_size))
+  early.all(row => contents(row.value()).lies_within(row.key().2, period, settings.phases))
+    and late.all(row => contents(row.value()).lies_within(row.key().2, period, settings.phases))
+}
+
 // Whether the installer of each block that was added since `before` now has at most `limit`.
 fn State.has_room(self, before: State, limit: Int) -> Bool {
   @blocks.all_new_values(
@@ -125,6 +141,39 @@ pub State is saved_state.Stored {
     })
 
     tx.guard_rule("a reading is never lost or lowered while its study exists", nothing_lost)
+
+    // A slot is a count of intervals, and a phase that the supply lacks is stored just as a gap is.
+    same_layout = studies.all_changes(before.studies, (_, old_row, new_row) => {
+      (some(earlier), some(later)) = (old_row, new_row) else return true
+      (was, now) = (contents(earlier).settings, contents(later).settings)
+      now.phases == was.phases and now.interval_seconds == was.interval_seconds
+    })
+
+    tx.guard_rule("a study's phases and interval never change", same_layout)
+
+    // Otherwise a study could be deleted and put back with other settings, before its purge ends.
+    starts_empty = studies.all_changes(before.studies, (id, old_row, new_row) => {
+      (none, some(added)) = (old_row, new_row) else return true
+      before.blocks.count_under((added.owner, id)) == 0
+    })
+
+    tx.guard_rule("a new study inherits no readings", starts_empty)
+
+    none_left_out = studies.all_changes(before.studies, (id, _, new_row) => {
+      row = new_row else return true
+      after.days_cover_readings(row.owner, id, contents(row).settings)
+    })
+
+    tx.guard_rule("a study's days and time zone leave out no reading", none_left_out)
+
+    within_study = blocks.all_changes(before.blocks, ((_, id, number), _, new_row) => {
+      row = new_row else return true
+      stored = studies.get(id) else return false
+      settings = contents(stored).settings
+      contents(row).lies_within(number, Calendar(settings).period(), settings.phases)
+    })
+
+    tx.guard_rule("a reading lies within its study's days and phases", within_study)
 
     tx.guard_rule(
       "an installer has at most 1,000 studies",

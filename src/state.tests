@@ -1,7 +1,7 @@
 // These tests break each rule in `State.rules` on purpose. The routes never do, so nothing else
 // would notice if a rule were weakened or removed. An installer's room is tried here with a small
 // limit, and test/room.stet reaches the real one.
-import ./samples { home }
+import ./samples { date, home, moment }
 import ./units { Load }
 
 // The first rule that `user_id` breaks with this edit, starting from a State in which Ann has the
@@ -21,13 +21,28 @@ fn broken_rule_in(before: State, user_id: Str, make_edit: fn(edit State)) -> Tex
 }
 
 fn put_study(edit state: State, owner: Str, number: Int) {
-  state.studies.put("{number}", Private(owner, Study { settings: home() }))
+  state.studies.put("{number}", Private(owner, Study { settings: every_second() }))
 }
 
+// Its four days fill 576 blocks, from `first_block` on.
+fn every_second() -> Settings { Settings { ..home(), interval_seconds: 1 } }
+
+const first_block: Int = moment("2027-02-01T00:00:00Z").seconds() / block_size
+
+// `number` counts from the study's first block.
 fn put_block(edit state: State, study_id: Str, number: Int, load: Load) {
+  put_reading(edit state, study_id, (first_block + number) * block_size, load)
+}
+
+// This replaces any other readings in the slot's block.
+fn put_reading(edit state: State, study_id: Str, slot: Int, load: Load) {
   var saved = Block.empty()
-  saved.record(0, load)
-  state.blocks.put(("ann", study_id, number), Private("ann", saved))
+  saved.record(slot % block_size, load)
+  state.blocks.put(("ann", study_id, slot / block_size), Private("ann", saved))
+}
+
+fn put_settings(edit state: State, settings: Settings) {
+  state.studies.put("0", Private("ann", Study { settings }))
 }
 
 fn delete_study(edit state: State) {
@@ -81,8 +96,76 @@ test "a reading is never lost or lowered while its study exists" {
   expect broken_rule("ann", state => put_block(edit state, "0", 0, [6, 1, none])) is none
   expect broken_rule("ann", state => put_block(edit state, "0", 0, [4.999, 1, 1])) == rule
   expect broken_rule("ann", state => put_block(edit state, "0", 0, [none, 1, 1])) == rule
-  expect broken_rule("ann", state => state.blocks.remove(("ann", "0", 0))) == rule
+  expect broken_rule("ann", state => state.blocks.remove(("ann", "0", first_block))) == rule
   expect broken_rule("ann", state => delete_study(edit state)) is none
+}
+
+test "a study's phases and interval never change" {
+  changed = each(
+    Settings { ..every_second(), phases: 1 },
+    Settings { ..every_second(), interval_seconds: 60 },
+  )
+
+  expect broken_rule("ann", state => put_settings(edit state, changed))
+    == "a study's phases and interval never change"
+  expect broken_rule("ann", state => put_settings(edit state, Settings {
+    ..every_second(),
+    limit_amps: 35,
+  })) is none
+}
+
+test "a deleted study can't be put back over its readings" {
+  var state = State {}
+  put_study(edit state, "ann", 0)
+  put_block(edit state, "0", 0, [1, 1, 1])
+  delete_study(edit state)
+  expect broken_rule_in(state, "ann", after => put_settings(edit after, home()))
+    == "a new study inherits no readings"
+}
+
+fn slot_of(at: Str, settings: Settings) -> Int { moment(at).seconds() / settings.interval_seconds }
+
+// A block holds ten minutes at the first of these intervals, and over six days at the last.
+test "a study's days and time zone leave out no reading" {
+  settings = Settings { ..home(), interval_seconds: each(1, 60, 900) }
+  for (at, changed, is_left_out) in [
+    ("2027-02-01T23:45:00Z", Settings { ..settings, first_day: date("2027-02-02") }, true),
+    ("2027-02-02T00:00:00Z", Settings { ..settings, first_day: date("2027-02-02") }, false),
+    ("2027-02-03T23:59:59Z", Settings { ..settings, last_day: date("2027-02-03") }, false),
+    ("2027-02-04T00:00:00Z", Settings { ..settings, last_day: date("2027-02-03") }, true),
+    ("2027-02-04T23:45:00Z", Settings { ..settings, last_day: date("2027-02-02") }, true),
+    ("2027-02-01T04:59:59Z", Settings { ..settings, time_zone: "America/New_York" }, true),
+    ("2027-02-01T05:00:00Z", Settings { ..settings, time_zone: "America/New_York" }, false),
+    ("2027-02-04T22:59:59Z", Settings { ..settings, time_zone: "Europe/Berlin" }, false),
+    ("2027-02-04T23:00:00Z", Settings { ..settings, time_zone: "Europe/Berlin" }, true),
+  ] {
+    var state = State {}
+    put_settings(edit state, settings)
+    put_reading(edit state, "0", slot_of(at, settings), [none, none, 0])
+    expect broken_rule_in(state, "ann", after => put_settings(edit after, changed))
+      == if is_left_out { "a study's days and time zone leave out no reading" } else { none }
+  }
+}
+
+test "a reading lies within its study's days and phases" {
+  settings = Settings { ..home(), phases: 2, interval_seconds: each(1, 60, 900) }
+  var state = State {}
+  put_settings(edit state, settings)
+  cases: List<(Str, Load, Bool)> = [
+    ("2027-01-31T23:59:59Z", [1, 1, none], false),
+    ("2027-02-01T00:00:00Z", [1, 1, none], true),
+    ("2027-02-04T23:59:59Z", [1, 1, none], true),
+    ("2027-02-05T00:00:00Z", [none, 0, none], false),
+    ("2027-02-02T12:00:00Z", [1, 1, 0], false),
+  ]
+
+  for (at, load, is_within) in cases {
+    expect broken_rule_in(
+      state,
+      "ann",
+      after => put_reading(edit after, "0", slot_of(at, settings), load),
+    ) == if is_within { none } else { "a reading lies within its study's days and phases" }
+  }
 }
 
 test "a deleted study leaves no readings behind" {

@@ -7,7 +7,7 @@ import web
 import ./built_server { Made, sign_up, start }
 
 const home: Str = `
-  {"name": "12 Elm Road", "time_zone": "UTC", "phases": 3, "volts": 230,
+  {"name": "12 Elm Road", "time_zone": "Europe/London", "phases": 3, "volts": 230,
   "limit_amps": 25, "interval_seconds": 1, "first_day": "2025-01-01", "last_day": "2025-02-15",
   "plug_in": "12:00", "leave": "11:59:59", "need_kwh": 20}
   `
