@@ -63,6 +63,8 @@ pub fn Permit.save(self, edit state: State, take changed: Study) {
   state.studies.put(@id, Private(@installer(), changed))
 }
 
+pub spec fn Permit.block_in(self, stored: Private<Block>) -> Block? { stored.read(@reader) }
+
 pub fn Permit.read_block(self, stored: Private<Block>) -> Block {
   stored.read(@reader) else panic("a block belongs to its study's installer")
 }

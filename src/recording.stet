@@ -8,6 +8,14 @@ import ./units { Amps, Load, Phase }
 
 pub data Logged { slot: Int, load: Load }
 
+// What the store holds for one slot of the study. The claims about saving and reading meet here.
+pub spec fn saved_load(state: State, permit: Permit, slot: Int) -> Load {
+  if slot < 0 { return unlogged }
+  row = state.blocks.row((permit.installer(), permit.id, slot / block_size)) else return unlogged
+  saved = permit.block_in(row) else return unlogged
+  saved.loads[slot % block_size]
+}
+
 pub fn save(edit state: State, permit: Permit, readings: [Logged]) {
   // A reading with no phases would make a block with nothing in it.
   measured = readings.filter(reading => reading.load != unlogged)
@@ -20,8 +28,15 @@ pub fn save(edit state: State, permit: Permit, readings: [Logged]) {
 
 // The load in each slot of the span, which is `unlogged` where nothing was posted.
 pub fn loads(state: State, permit: Permit, span: Span) -> List<Load> {
+  require span.start >= 0
+  claim result.size == span.end - span.start
+  claim every at, load in result { load == saved_load(state, permit, span.start + at) }
+
   var found = List<Load>(), slot = span.start
   while slot < span.end {
+    invariant span.start <= slot <= span.end and found.size == slot - span.start
+    invariant every at, load in found { load == saved_load(state, permit, span.start + at) }
+
     offset = slot % block_size
     count = min(block_size - offset, span.end - slot)
     match block_at(state, permit, slot / block_size) {
@@ -37,10 +52,21 @@ pub fn loads(state: State, permit: Permit, span: Span) -> List<Load> {
 
 // The same for one phase. It's read a piece at a time, since the span may be a whole study.
 pub fn phase_loads(state: State, permit: Permit, span: Span, phase: Phase) -> List<Amps?> {
+  require span.start >= 0
+  claim result.size == span.end - span.start
+  claim every at, amps in result {
+    amps == saved_load(state, permit, span.start + at)[phase - 1]
+  }
+
   piece_size = 100 * block_size
   var found = List<Amps?>()
   found.reserve(span.end - span.start)
   for start in span.start..span.end by piece_size {
+    invariant found.size == start - span.start
+    invariant every at, amps in found {
+      amps == saved_load(state, permit, span.start + at)[phase - 1]
+    }
+
     piece = Span { start, end: min(start + piece_size, span.end) }
     for load in loads(state, permit, piece) { found.push(load[phase - 1]) }
   }
