@@ -35,7 +35,7 @@ pub fn Block.record(edit self, at: Int, load: Load) {
 }
 
 // Whether `kept` is at least `reading`, if there was one.
-fn covers(kept: Amps?, reading: Amps?) -> Bool {
+pub fn covers(kept: Amps?, reading: Amps?) -> Bool {
   amps = reading else return true
   kept is some(known) and known >= amps
 }

@@ -1,12 +1,12 @@
 // Saves a study's loads in blocks, and reads them back.
 import server/private_rows { Private }
 import ./access { Permit }
-import ./block { Block, block_size, unlogged }
+import ./block { Block, block_size, covers, unlogged }
 import ./calendar { Span }
 import ./state { State }
 import ./units { Amps, Load, Phase }
 
-pub data Logged { slot: Int, load: Load }
+pub data Logged { slot: Size, load: Load }
 
 // What the store holds for one slot of the study. The claims about saving and reading meet here.
 pub spec fn saved_load(state: State, permit: Permit, slot: Int) -> Load {
@@ -16,14 +16,103 @@ pub spec fn saved_load(state: State, permit: Permit, slot: Int) -> Load {
   saved.loads[slot % block_size]
 }
 
+// Whether `kept` is the highest of `earlier` and all that `readings` have for this slot and phase.
+// Nothing is lost or lowered, and nothing is made up, so it's missing only if they all are.
+pub spec fn is_highest(kept: Load, earlier: Load, readings: [Logged], slot: Int) -> Bool {
+  every phase in 0..3 {
+    covers(kept[phase], earlier[phase])
+      and (every reading in readings {
+        reading.slot != slot or covers(kept[phase], reading.load[phase])
+      })
+      and (kept[phase] == earlier[phase]
+        or any reading in readings { reading.slot == slot and reading.load[phase] == kept[phase] })
+  }
+}
+
 pub fn save(edit state: State, permit: Permit, readings: [Logged]) {
+  claim every slot: Size {
+    is_highest(saved_load(state, permit, slot), saved_load(old state, permit, slot), readings, slot)
+  }
+
+  // No other study's readings are touched.
+  claim every other: (Text, Text, Int) {
+    (other.0 == permit.installer() and other.1 == permit.id)
+      or identical(state.blocks.row(other), (old state).blocks.row(other))
+  }
+
   // A reading with no phases would make a block with nothing in it.
   measured = readings.filter(reading => reading.load != unlogged)
-  for number, group in measured.group_by(reading => reading.slot / block_size) {
-    var saved = block_at(state, permit, number) else Block.empty()
-    for reading in group { saved.record(reading.slot % block_size, reading.load) }
-    state.blocks.put(key(permit, number), Private(permit.installer(), saved))
+  groups = measured.group_by(reading => reading.slot / block_size)
+  prove every reading in readings {
+    reading.load == unlogged or groups.has(reading.slot / block_size)
   }
+
+  for number, group in groups {
+    invariant every slot: Size {
+      if _rest.has(slot / block_size) {
+        saved_load(state, permit, slot) == saved_load(old state, permit, slot)
+      }
+    }
+
+    invariant every slot: Size {
+      _rest.has(slot / block_size)
+        or is_highest(
+          saved_load(state, permit, slot),
+          saved_load(old state, permit, slot),
+          readings,
+          slot,
+        )
+    }
+
+    prove every reading in group {
+      reading.slot / block_size == number and readings.has(reading)
+    }
+
+    prove every reading in readings {
+      if reading.slot / block_size == number and reading.load != unlogged { group.has(reading) }
+    }
+
+    save_block(edit state, permit, number, group)
+  }
+}
+
+fn save_block(edit state: State, permit: Permit, number: Int, readings: [Logged]) {
+  proved require every reading in readings { reading.slot / block_size == number }
+  claim state.blocks.differs_only_at((old state).blocks, key(permit, number))
+  claim every slot: Size {
+    if slot / block_size != number {
+      saved_load(state, permit, slot) == saved_load(old state, permit, slot)
+    }
+  }
+
+  claim every slot: Size {
+    if slot / block_size == number {
+      is_highest(
+        saved_load(state, permit, slot),
+        saved_load(old state, permit, slot),
+        readings,
+        slot,
+      )
+    }
+  }
+
+  var saved = block_at(state, permit, number) else Block.empty()
+  for done, reading in readings {
+    invariant every slot: Size {
+      if slot / block_size == number {
+        is_highest(
+          saved.loads[slot % block_size],
+          saved_load(state, permit, slot),
+          readings[..done],
+          slot,
+        )
+      }
+    }
+
+    saved.record(reading.slot % block_size, reading.load)
+  }
+
+  state.blocks.put(key(permit, number), Private(permit.installer(), saved))
 }
 
 // The load in each slot of the span, which is `unlogged` where nothing was posted.
