@@ -2,11 +2,11 @@
 import json { Json }
 import server/http { Request, Response, SignedIn }
 import server/verbs { Verbs }
-import ./access
-import ./block { unlogged }
-import ./calendar { Calendar }
-import ./recording { Logged }
-import ./state { database }
+import ./access { Permit }
+import ./block { covers, unlogged }
+import ./calendar { Calendar, Span }
+import ./recording { Logged, saved_load }
+import ./state { database, State }
 import ./study { Settings, invalid }
 import ./units { Amps }
 
@@ -31,13 +31,72 @@ const clock_tolerance = 5m
 fn add(caller: SignedIn<Text>, request: Request, id: Str, batch: Batch) -> Response {
   database.write(request, caller, (state, tx) => {
     permit = access.permit_with_key(state, tx.members, caller, id, :logger)
-    recording.save(edit state, permit, place(batch.readings, permit.study.settings, tx.now))
+    record(edit state, permit, batch.readings, tx.now)
     http.empty(204)
   })
 }
 
+// This doesn't ask the calendar, so that a slip there can't change the claims along with the code.
+spec fn Reading.begins(self, slot: Int, settings: Settings) -> Bool {
+  @at.micros() == slot * settings.interval_seconds * 1_000_000
+}
+
+spec fn Reading.on_phase(self, phase: Size) -> Amps? {
+  if phase < @amps.size { @amps[phase] } else { none }
+}
+
+spec fn Reading.is_acceptable(self, settings: Settings, period: Span, now: Moment) -> Bool {
+  length = settings.interval_seconds * 1_000_000
+  @at.micros() % length == 0
+    and period.start <= @at.micros() / length < period.end
+    and @at <= now + 5m
+    and @amps.size == settings.phases
+}
+
+fn record(edit state: State, permit: Permit, readings: [Reading], now: Moment) {
+  spec settings = permit.study.settings
+  claim if fails { identical(state, old state) }
+
+  // Every load that was posted is in the store, at its own time and phase, unless a higher one is.
+  claim if succeeds {
+    every reading in readings {
+      every slot: Size {
+        if reading.begins(slot, settings) {
+          every phase in 0..3 {
+            covers(saved_load(state, permit, slot)[phase], reading.on_phase(phase))
+          }
+        }
+      }
+    }
+  }
+
+  // Nothing else changes, so a load that was never posted stays missing.
+  claim every slot: Size {
+    every phase in 0..3 {
+      kept = saved_load(state, permit, slot)[phase]
+      kept == saved_load(old state, permit, slot)[phase] or any reading in readings {
+        reading.begins(slot, settings) and reading.on_phase(phase) == kept
+      }
+    }
+  }
+
+  recording.save(edit state, permit, place(readings, permit.study.settings, now))
+}
+
 // Finds each reading's slot, or fails with 400 at the first one that doesn't belong in the study.
 fn place(readings: [Reading], settings: Settings, now: Moment) -> List<Logged> {
+  claim succeeds == every reading in readings {
+    reading.is_acceptable(settings, Calendar(settings).period(), now)
+  }
+
+  claim if succeeds { result.size == readings.size }
+  claim if succeeds {
+    every index, logged in result {
+      readings[index].begins(logged.slot, settings)
+        and every phase in 0..3 { logged.load[phase] == readings[index].on_phase(phase) }
+    }
+  }
+
   days = Calendar(settings)
   period = days.period()
   var placed = List<Logged>()
