@@ -6,7 +6,7 @@ import zone { LocalTime, Zone }
 import ./study { Settings }
 
 // The slots from `start` up to, but not including, `end`.
-pub data Span { start: Int, end: Int } where start <= end
+pub data Span { start: Size, end: Size } where start <= end
 
 pub fn Span.has(self, slot: Int) -> Bool { @start <= slot < @end }
 

@@ -117,7 +117,6 @@ fn save_block(edit state: State, permit: Permit, number: Int, readings: [Logged]
 
 // The load in each slot of the span, which is `unlogged` where nothing was posted.
 pub fn loads(state: State, permit: Permit, span: Span) -> List<Load> {
-  require span.start >= 0
   claim result.size == span.end - span.start
   claim every at, load in result { load == saved_load(state, permit, span.start + at) }
 
@@ -141,7 +140,6 @@ pub fn loads(state: State, permit: Permit, span: Span) -> List<Load> {
 
 // The same for one phase. It's read a piece at a time, since the span may be a whole study.
 pub fn phase_loads(state: State, permit: Permit, span: Span, phase: Phase) -> List<Amps?> {
-  require span.start >= 0
   claim result.size == span.end - span.start
   claim every at, amps in result {
     amps == saved_load(state, permit, span.start + at)[phase - 1]
@@ -165,11 +163,31 @@ pub fn phase_loads(state: State, permit: Permit, span: Span, phase: Phase) -> Li
 
 // The slots from the first reading to the last, or none if nothing has been logged.
 pub fn extent(state: State, permit: Permit) -> Span? {
+  claim every slot: Size {
+    saved_load(state, permit, slot) == unlogged
+      or (result is some(span) and span.start <= slot < span.end)
+  }
+
+  claim if result is some(span) {
+    saved_load(state, permit, span.start) != unlogged
+      and saved_load(state, permit, span.end - 1) != unlogged
+  }
+
   prefix = (permit.installer(), permit.id)
   [((_, _, first), first_row)] =
     state.blocks.all().under(prefix).limit(1).to_list() else return none
   [((_, _, last), last_row)] =
     state.blocks.all().under(prefix).reversed().limit(1).to_list() else return none
+  prove identical(state.blocks.row(key(permit, first)), some(first_row))
+  prove identical(state.blocks.row(key(permit, last)), some(last_row))
+  prove every number: Int {
+    state.blocks.row(key(permit, number)) is none or first <= number
+  }
+
+  prove every number: Int {
+    state.blocks.row(key(permit, number)) is none or number <= last
+  }
+
   start = permit.read_block(first_row).loads.find_where(load => load != unlogged)
     else panic("a stored block has a reading")
   end = permit.read_block(last_row).loads.find_last_where(load => load != unlogged)
