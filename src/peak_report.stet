@@ -2,11 +2,11 @@
 import json { Json }
 import server/http { Request, SignedIn }
 import server/verbs { Verbs }
-import ./access
+import ./access { Permit }
 import ./calendar { Calendar, Span }
 import ./peaks { Peak, Positive }
-import ./recording
-import ./state { database }
+import ./recording { saved_load }
+import ./state { database, State }
 import ./study { invalid }
 import ./units { Amps, Current, Phase }
 
@@ -44,15 +44,12 @@ fn show(caller: SignedIn<Text>, request: Request, id: Str, wanted: Wanted) -> Pe
     }
 
     width = wanted.minutes * 60 / settings.interval_seconds
-    days = Calendar(settings)
     logged = recording.extent(state, permit) else Span { start: 0, end: 0 }
     var phases = List<PhasePeaks>()
     for phase in 1..=settings.phases {
-      loads = recording.phase_loads(state, permit, logged, phase)
-      found = peaks.find(loads, width, wanted.count)
       phases.push(PhasePeaks {
         phase,
-        peaks: found.map(peak => describe(peak, width, loads, days, logged)),
+        peaks: saved_peaks(state, permit, logged, phase, width, wanted.count),
       })
     }
 
@@ -63,6 +60,32 @@ fn show(caller: SignedIn<Text>, request: Request, id: Str, wanted: Wanted) -> Pe
       phases,
     }
   })
+}
+
+fn saved_peaks(
+  state: State,
+  permit: Permit,
+  logged: Span,
+  phase: Phase,
+  width: Positive,
+  count: Count,
+) -> List<PeakResponse> {
+  // No window of what the store holds has a higher average than the first that's shown.
+  claim every start in logged.start..=logged.end - width {
+    range_list(start, start + width)
+        .sum(slot => saved_load(state, permit, slot)[phase - 1]?.units else 0)
+      <= (result.first()?.average_amps.units else 0) * width
+  }
+
+  days = Calendar(permit.study.settings)
+  loads = recording.phase_loads(state, permit, logged, phase)
+  prove every start in logged.start..=logged.end - width {
+    range_list(start, start + width)
+        .sum(slot => saved_load(state, permit, slot)[phase - 1]?.units else 0)
+      == peaks.total_at(loads, width, start - logged.start)
+  }
+
+  peaks.find(loads, width, count).map(peak => describe(peak, width, loads, days, logged))
 }
 
 fn describe(

@@ -9,7 +9,7 @@ pub data Peak { start: Int, total: Int }
 
 // A missing reading adds nothing. Skipping its stretch instead would let one dropped reading hide a
 // peak.
-spec fn total_at(loads: [Amps?], width: Int, start: Int) -> Int {
+pub spec fn total_at(loads: [Amps?], width: Int, start: Int) -> Int {
   loads[start..start + width].sum(load => load?.units else 0)
 }
 
@@ -48,6 +48,12 @@ fn highest_left(totals: [Int], width: Positive, taken: [Peak]) -> Peak? {
     if is_clear_of(taken, width, start) { total <= (result?.total else 0) }
   }
 
+  claim if result is some(peak) {
+    every start in 0..peak.start {
+      if is_clear_of(taken, width, start) { totals[start] < peak.total }
+    }
+  }
+
   var best: Peak? = none
   for start, total in totals {
     if total > (best?.total else 0) and taken.all(peak => (start - peak.start).abs() >= width) {
@@ -75,6 +81,13 @@ pub fn find(loads: [Amps?], width: Positive, count: Positive) -> List<Peak> {
   claim every rank, peak in result {
     every start in 0..=loads.size - width {
       if is_clear_of(result[..rank], width, start) { total_at(loads, width, start) <= peak.total }
+    }
+  }
+
+  // A tie goes to the earliest.
+  claim every rank, peak in result {
+    every start in 0..peak.start {
+      if is_clear_of(result[..rank], width, start) { total_at(loads, width, start) < peak.total }
     }
   }
 

@@ -10,7 +10,7 @@ pub data Logged { slot: Size, load: Load }
 
 // What the store holds for one slot of the study. The claims about saving and reading meet here.
 pub spec fn saved_load(state: State, permit: Permit, slot: Int) -> Load {
-  if slot < 0 { return unlogged }
+  if not (0 <= slot <= Int.max_value()) { return unlogged }
   row = state.blocks.row((permit.installer(), permit.id, slot / block_size)) else return unlogged
   saved = permit.block_in(row) else return unlogged
   saved.loads[slot % block_size]

@@ -7,13 +7,13 @@ import time { Date }
 import server/http { Request, Response, SignedIn }
 import server/verbs { Verbs }
 import ./access { Permit }
-import ./calendar { Calendar }
+import ./calendar { Calendar, NightSpan, Span }
 import ./charger { Charger }
 import ./night { Night, Totals, add_up, replay_night }
-import ./recording
+import ./recording { saved_load }
 import ./state { database, State }
 import ./study { Candidate, Settings, Study }
-import ./units { Amps, Need }
+import ./units { Amps, Load, Need, Phase }
 
 pub fn add_routes(edit router: http.Router<Text>) {
   router.with(http.Options { slow: :finish }, group => {
@@ -29,13 +29,90 @@ pub fn add_routes(edit router: http.Router<Text>) {
 // One night's result for each candidate, in the order that they were added.
 data Replayed { date: Date, results: List<Night> }
 
-fn replay_study(state: State, permit: Permit, settings: Settings, now: Moment) -> List<Replayed> {
+// Whether the store lacks a reading for any of the supply's phases, at any time in the span.
+spec fn has_gap(state: State, permit: Permit, phases: Phase, span: Span) -> Bool {
+  any slot in span.start..span.end {
+    any phase in 0..phases { saved_load(state, permit, slot)[phase] is none }
+  }
+}
+
+spec fn saved_loads(state: State, permit: Permit, span: Span) -> [Load] {
+  range_list(span.start, span.end).map(slot => saved_load(state, permit, slot))
+}
+
+fn replay_study(
+  state: State,
+  permit: Permit,
+  settings: Settings,
+  past: [NightSpan],
+) -> List<Replayed> {
+  claim result.size == past.size
+  claim every at, replayed in result {
+    replayed.date == past[at].date and replayed.results.size == permit.study.candidates.size
+  }
+
+  // Each charger is replayed beside just what the store holds for the night.
+  claim every at, replayed in result {
+    every index, candidate in permit.study.candidates {
+      replayed.results[index]
+        == replay_night(settings, candidate.charger, saved_loads(state, permit, past[at].span))
+    }
+  }
+
+  claim every at, replayed in result {
+    every night in replayed.results {
+      (night.outcome is :gap) == has_gap(state, permit, settings.phases, past[at].span)
+    }
+  }
+
   candidates = permit.study.candidates
-  Calendar(settings).past_nights(now).map(past => {
-    loads = recording.loads(state, permit, past.span)
+  past.map((NightSpan { date, span }) => {
+    loads = recording.loads(state, permit, span)
+    prove loads == saved_loads(state, permit, span)
+    prove every slot in span.start..span.end {
+      saved_load(state, permit, slot) == loads[slot - span.start]
+    }
+
+    prove has_gap(state, permit, settings.phases, span) == any load in loads {
+      any phase in 0..settings.phases { load[phase] is none }
+    }
+
     results = candidates.map(candidate => replay_night(settings, candidate.charger, loads))
-    Replayed { date: past.date, results }
+    Replayed { date, results }
   })
+}
+
+// Each candidate's totals, in the order that they were added.
+fn study_totals(
+  state: State,
+  permit: Permit,
+  settings: Settings,
+  past: [NightSpan],
+) -> List<Totals> {
+  spec gaps = past.count(night => has_gap(state, permit, settings.phases, night.span))
+  claim result.size == permit.study.candidates.size
+
+  // No night is left out, and none with a gap in the store is counted as met, or as short.
+  claim every totals in result {
+    totals.nights == past.size
+      and totals.nights_with_gaps == gaps
+      and totals.nights_met + totals.nights_short == past.size - gaps
+  }
+
+  nights = replay_study(state, permit, settings, past)
+  List.filled_by(permit.study.candidates.size, index => {
+    results = nights.map(replayed => replayed.results[index])
+    prove every at, night in results {
+      (night.outcome is :gap) == has_gap(state, permit, settings.phases, past[at].span)
+    }
+
+    prove results.count(night => night.outcome is :gap) == gaps
+    add_up(results)
+  })
+}
+
+fn past_nights(permit: Permit, now: Moment) -> List<NightSpan> {
+  Calendar(permit.study.settings).past_nights(now)
 }
 
 data Compared is Json { id: Text, charger: Flat<Charger>, totals: Flat<Totals> }
@@ -45,14 +122,13 @@ fn compare(caller: SignedIn<Text>, request: Request, id: Str) -> Comparison {
   now = Clock.now()
   database.read(request, state => {
     permit = access.permit(state, caller, id)
-    nights = replay_study(state, permit, permit.study.settings, now)
+    totals = study_totals(state, permit, permit.study.settings, past_nights(permit, now))
     var chargers = List<Compared>()
     for index, candidate in permit.study.candidates {
-      totals = add_up(nights.map(replayed => replayed.results[index]))
       chargers.push(Compared {
         id: candidate.id,
         charger: Flat(candidate.charger),
-        totals: Flat(totals),
+        totals: Flat(totals[index]),
       })
     }
 
@@ -71,15 +147,15 @@ fn summarize(caller: SignedIn<Text>, request: Request, id: Str, what_if: WhatIf)
   database.read(request, state => {
     permit = access.permit_with_key(state, members, caller, id, :homeowner)
     need_kwh = what_if.need_kwh else permit.study.settings.need_kwh
-    nights = replay_study(state, permit, Settings { ..permit.study.settings, need_kwh }, now)
+    settings = Settings { ..permit.study.settings, need_kwh }
+    totals = study_totals(state, permit, settings, past_nights(permit, now))
     var chargers = List<Verdict>()
     for index, candidate in permit.study.candidates {
-      totals = add_up(nights.map(replayed => replayed.results[index]))
       chargers.push(Verdict {
         name: candidate.charger.name,
-        nights_met: totals.nights_met,
-        nights: totals.nights,
-        verdict: totals.in_words(need_kwh),
+        nights_met: totals[index].nights_met,
+        nights: totals[index].nights,
+        verdict: totals[index].in_words(need_kwh),
       })
     }
 
@@ -101,14 +177,15 @@ fn list_nights(caller: SignedIn<Text>, request: Request, id: Str) -> Nights {
   now = Clock.now()
   database.read(request, state => {
     permit = access.permit(state, caller, id)
-    nights = replay_study(state, permit, permit.study.settings, now).map(replayed => {
-      var chargers = List<ChargerNight>()
-      for index, candidate in permit.study.candidates {
-        chargers.push(charger_night(candidate, replayed.results[index]))
-      }
+    nights = replay_study(state, permit, permit.study.settings, past_nights(permit, now))
+      .map(replayed => {
+        var chargers = List<ChargerNight>()
+        for index, candidate in permit.study.candidates {
+          chargers.push(charger_night(candidate, replayed.results[index]))
+        }
 
-      NightRow { date: replayed.date, chargers }
-    })
+        NightRow { date: replayed.date, chargers }
+      })
 
     Nights { nights }
   })
