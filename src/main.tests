@@ -342,6 +342,69 @@ test "a night after the logger died is a gap, and one that isn't over isn't coun
   })
 }
 
+test "a supply of one or two phases is reported on just those" with scenarios {
+  // With a limit of 25 A, that leaves 20 A on one phase, or 10 A on each of two, for two hours.
+  (phases, load, with_gap) =
+    each((1, "5.000"[..], "null"[..]), (2, "5.000,15.000"[..], "5,null"[..]))
+  with_server(() => {
+    ann = sign_up("ann")
+    path = new_study(ann, study.Settings { ..home(), phases })
+    _ = new_charger(ann, path, Charger {
+      ..wallbox(),
+      phases: List.filled_by(phases, at => units.Phase(at + 1)),
+    })
+
+    var loads = List.filled(8, load)
+    _ = ann.post("{path}/readings", batch("2027-02-01T23:00:00Z", loads))
+    loads[7] = with_gap
+    _ = ann.post("{path}/readings", batch("2027-02-02T23:00:00Z", loads))
+
+    night = ann.get("{path}/nights/2027-02-01")
+    expect night.json_at("house_amps.0") == "[{load}]"
+    expect night.json_at("chargers.0.energy_kwh") == "9.200"
+    expect ann.get("{path}/summary").text_at("chargers.0.verdict")
+      == "You would have had your 7 kWh on 1 of 3 nights. We can't tell about 2 nights with gaps in the log."
+    expect ann.get("{path}/peaks").int_at("phases.size") == phases
+    expect ann.post("{path}/readings", batch("2027-02-03T23:00:00Z", ["{load},1"])).status() == 400
+  })
+}
+
+test "a night when the clocks change needs a reading for each of its real hours" with scenarios {
+  with_server(() => {
+    ann = sign_up("ann")
+
+    // From 22:00 to 06:00 in Berlin, at 4.6 kW.
+    for (evening, morning, plug_in, hours, energy) in [
+      ("2026-03-28", "2026-03-29", "2026-03-28T22:00:00+01:00", 7, "32.200"),
+      ("2026-10-24", "2026-10-25", "2026-10-24T22:00:00+02:00", 9, "41.400"),
+    ] {
+      path = new_study(ann, study.Settings {
+        ..home(),
+        time_zone: "Europe/Berlin",
+        first_day: samples.date(evening),
+        last_day: samples.date(morning),
+        plug_in: samples.clock("22:00"),
+        leave: samples.clock("06:00"),
+      })
+
+      _ = new_charger(ann, path)
+
+      // In autumn, this is the second 02:00.
+      var loads = List.filled(hours * 4, "5,5,5"[..])
+      loads[20] = "null,null,null"
+      _ = ann.post("{path}/readings", batch(plug_in, loads))
+      expect ann.get("{path}/comparison").int_at("chargers.0.nights_with_gaps") == 1
+
+      loads[20] = "5,5,5"
+      _ = ann.post("{path}/readings", batch(plug_in, loads))
+      night = ann.get("{path}/nights/{evening}")
+      expect night.text_at("start") == plug_in and night.int_at("house_amps.size") == hours * 4
+      expect night.text_at("chargers.0.outcome") == "met"
+      expect ann.get("{path}/comparison").json_at("chargers.0.energy_kwh") == energy
+    }
+  })
+}
+
 test "a peak is found across midnight, on its own phase" with scenarios {
   with_server(() => {
     ann = sign_up("ann")
