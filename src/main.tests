@@ -10,11 +10,11 @@ import server/scenarios {
 }
 import server/two_worlds
 import ./charger { Charger }
-import ./model { Box, Level }
+import ./homes { Home }
+import ./model
 import ./samples { home, moment, wallbox }
 import ./study
 import ./units
-import ./block
 
 fn with_server(scenario: fn()) { scenarios.run(main, scenario) }
 
@@ -568,68 +568,83 @@ test "whatever fails, acknowledged readings are kept, and sending them again doe
   })
 }
 
-type Pattern = List<[Level; 3]> where 1 <= it.size <= 12
-type Minute = Int where 0 <= it < 120
+data PlainBatch is json.Json { readings: List<homes.Reading> }
 
-data PlainReading is json.Json { at: Moment, amps: List<Int?> }
-data PlainBatch is json.Json { readings: List<PlainReading> }
+fn expect_model_nights(installer: TestClient, path: Str, house: Home, posted: model.Posted) {
+  listed = installer.get("{path}/nights")
+  expect listed.int_at("nights.size") == homes.night_count
+  var totals = house.boxes.map(box => model.Totals { name: box.name })
+  for number in 0..homes.night_count {
+    (plug_in, leave) = house.night(number)
+    loads = posted.between(plug_in, leave)
+    expected = house.boxes.map(box => model.charge(house, box, loads))
+    for index, night in expected { totals[index].add(night) }
 
-// This follows readings from the request, through the store, to each report. Its night
-// lies across two blocks.
-test "the reports agree with a plain model" (
-  pattern: Pattern,
-  hole: (Minute, units.Phase)?,
-  box: Box,
-  need_wh: u16,
-) with scenarios {
-  var minutes = List.filled_by(120, at => pattern[at % pattern.size].map(amps => some(Int(amps))))
-  if hole is some((at, phase)) { minutes[at][phase - 1] = none }
-  plug_in = moment("2027-02-05T23:00:00Z")
-  expect plug_in.seconds() / 60 % block.block_size + 120 > block.block_size
-  readings = List.filled_by(120, at => PlainReading { at: plug_in + 1m * at, amps: minutes[at] })
-  need_kwh = units.Energy.units(Int(need_wh) + 1)
-  expected = model.charge(box, 25, minutes)
+    shown = installer.get("{path}/nights/{house.place.date(number)}")
+    expect shown.text_at("start") == house.place.show(plug_in)
+    expect shown.text_at("end") == house.place.show(leave)
+    expect shown.json_at("house_amps") == json.encode(loads)
+    expect json.decode<List<model.Night>>(shown.json_at("chargers")) == expected
 
+    expect listed.text_at("nights.{number}.date") == house.place.date(number)
+    expect json.decode<List<model.Night>>(listed.json_at("nights.{number}.chargers"))
+      == expected.map(night => model.Night { ..night, amps: [] })
+  }
+
+  expect json.decode<List<model.Totals>>(installer.get("{path}/comparison").json_at("chargers"))
+    == totals
+  summary = key_for(installer, path, "homeowner").get("{path}/summary")
+  for index, expected in totals {
+    expect summary.text_at("chargers.{index}.name") == expected.name
+    expect summary.int_at("chargers.{index}.nights") == expected.nights
+    expect summary.int_at("chargers.{index}.nights_met") == expected.nights_met
+  }
+}
+
+fn expect_model_peaks(installer: TestClient, path: Str, house: Home, posted: model.Posted) {
+  (first, last) = posted.first_and_last()
+  details = installer.get(path)
+  expect details.text_at("first_reading") == house.place.show(first)
+  expect details.text_at("last_reading") == house.place.show(last)
+
+  found = installer.get("{path}/peaks?minutes={house.peak_minutes}&count={house.peak_count}")
+  expect found.int_at("phases.size") == house.phases
+  for phase in 1..=house.phases {
+    expect found.int_at("phases.{phase - 1}.phase") == phase
+    expect json.decode<List<model.Peak>>(found.json_at("phases.{phase - 1}.peaks"))
+      == model.peaks(house, posted, phase)
+  }
+}
+
+// Follows a home's readings from the logger's requests, through the store, to every report.
+fn compare_with_model(house: Home) {
   with_server(() => {
     ann = sign_up("ann")
-    path = new_study(ann, study.Settings {
-      ..home(),
-      interval_seconds: 60,
-      last_day: samples.date("2027-02-06"),
-      need_kwh,
-    })
-
-    _ = new_charger(ann, path, Charger {
-      name: "Generated",
-      phases: box.phases().map(phase => units.Phase(phase)),
-      min_amps: units.Current(box.min_amps()),
-      max_amps: units.Current(box.max_amps()),
-      restart_delay_seconds: box.delay_seconds,
-    })
-
-    _ = ann.post("{path}/readings", json.encode(PlainBatch { readings: readings.reversed() }))
-
-    night = ann.get("{path}/nights/2027-02-05")
-    expect json.decode<List<units.Current>>(night.json_at("chargers.0.amps"))
-      == expected.amps.map(amps => units.Current(amps))
-    expect night.json_at("chargers.0.energy_kwh")
-      == "{units.Energy.units(expected.watt_minutes / 60)}"
-    expect night.int_at("chargers.0.interruptions") == expected.interruptions
-
-    is_met = hole is none and expected.watt_minutes >= (Int(need_wh) + 1) * 60
-    expect ann.get("{path}/summary").int_at("chargers.0.nights_met") == Int(is_met)
-
-    found = ann.get("{path}/peaks?minutes=10")
-    for phase in 1..=3 {
-      total = model.busiest_ten(minutes, phase)
-      if total == 0 {
-        expect found.int_at("phases.{phase - 1}.peaks.size") == 0
-      } else {
-        expect found.json_at("phases.{phase - 1}.peaks.0.average_amps")
-          == "{units.Current.units(total * 100)}"
-      }
+    path = "/studies/{ann.post("/studies", house.settings()).text_at("id")}"
+    for box in house.boxes {
+      expect ann.post("{path}/chargers", json.encode(box)).status() == 201
     }
+
+    logger = key_for(ann, path, "logger")
+    for readings in house.readings.chunks(house.readings.size / 3 + 1) {
+      expect logger.post("{path}/readings", json.encode(PlainBatch { readings })).status() == 204
+    }
+
+    posted = model.Posted(house)
+    expect_model_nights(ann, path, house, posted)
+    expect_model_peaks(ann, path, house, posted)
   })
+}
+
+// A slow test gets few generated inputs, so this makes sure that each pair is tried.
+test "the reports agree with a plain model, in each place and on each supply" with scenarios {
+  (place, phases) = (each(homes.Place.all), each(1..=3))
+  compare_with_model(Home.random(place, phases, seed: u64(Int(place) * 3 + phases)))
+}
+
+test "the reports agree with a plain model" (place: homes.Place, phases: units.Phase, seed: u64)
+    with scenarios {
+  compare_with_model(Home.random(place, phases, seed))
 }
 
 test "an old session needs the password to delete the account, and other installers stay"

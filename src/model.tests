@@ -1,55 +1,141 @@
-// A slow, plain version of a replay and a peak, written from the spec's words. It calls nothing of
-// the program's. Loads are whole amps, a minute apart, and none where they weren't logged.
+// A slow, plain version of every report, written from the words of SPEC.md and NOTES.md. It calls
+// nothing of the program's, and knows nothing of slots, blocks or the time zone database. Times are
+// seconds since 1970.
+import json { Json }
+import ./homes { Box, Home, Thousandths }
 
-pub type Level = Int where 0 <= it <= 30
-pub type Wires = first | third | last_two | all_three
+// The highest that was posted for each phase, by the time that its interval begins.
+pub data Posted { by_time: Map<Int, List<Thousandths?>>, phases: Int, interval: Int }
 
-pub data Box { wires: Wires, least: Level, extra: Level, delay_seconds: u8 }
-
-pub fn Box.phases(self) -> List<Int> {
-  match @wires {
-    :first => [1]
-    :third => [3]
-    :last_two => [2, 3]
-    :all_three => [1, 2, 3]
+pub fn Posted.new(home: Home) -> Posted {
+  var by_time = Map<Int, List<Thousandths?>>()
+  for at, repeats in home.readings.group_by(reading => reading.at.seconds()) {
+    by_time[at] =
+      List.filled_by(home.phases, phase => repeats.filter_map(reading => reading.amps[phase]).max())
   }
+
+  Posted { by_time, phases: home.phases, interval: home.interval }
 }
 
-pub fn Box.min_amps(self) -> Int { @least + 1 }
-pub fn Box.max_amps(self) -> Int { @least + 1 + @extra }
+pub fn Posted.between(self, start: Int, end: Int) -> List<List<Thousandths?>> {
+  var loads = List<List<Thousandths?>>()
+  for at in start..end by @interval { loads.push(@by_time.get(at) else List.filled(@phases, none)) }
 
-pub data Expected { amps: List<Int> = [], watt_minutes: Int = 0, interruptions: Int = 0 }
+  loads
+}
 
-// Tries each current from the top down, and counts the restart delay down to nothing.
-pub fn charge(box: Box, limit: Int, minutes: [List<Int?>]) -> Expected {
-  var expected = Expected {}, was_on = false, seconds_to_wait = 0
-  for minute in minutes {
-    var amps = box.max_amps()
-    while amps > 0 and box.phases().any(phase => (minute[phase - 1] else limit) + amps > limit) {
-      amps -= 1
-    }
+// When the first and the last interval with any load begin.
+pub fn Posted.first_and_last(self) -> (Int, Int) {
+  times = @by_time.keys().filter(at => @by_time[at].any(amps => amps is not none)).sorted()
+  (times[0], times[times.size - 1])
+}
 
-    if amps < box.min_amps() or seconds_to_wait > 0 { amps = 0 }
+pub data Night is Json {
+  name: Text,
+  outcome: Text,
+  energy_kwh: Thousandths,
+  interruptions: Int,
+  missing_readings: Int,
+  amps: List<Thousandths> = [],
+}
+
+// Tries every current at which the charger or a phase would be at its limit.
+fn highest_current(box: Box, limit: Thousandths, load: [Thousandths?]) -> Thousandths {
+  var currents = load.filter_map(house => limit - try house)
+  currents.push(box.max_amps)
+  allowed = currents.filter(amps => {
+    box.min_amps <= amps <= box.max_amps
+      and box.phases.all(phase => load[phase - 1] is some(house) and house + amps <= limit)
+  })
+
+  allowed.max() else 0
+}
+
+// Counts the restart delay down to nothing.
+pub fn charge(home: Home, box: Box, loads: [List<Thousandths?>]) -> Night {
+  var draws = List<Thousandths>(), millijoules = 0, interruptions = 0
+  var was_on = false, seconds_to_wait = 0
+  for load in loads {
+    amps: Thousandths = if seconds_to_wait > 0 { 0 } else { highest_current(box, home.limit, load) }
     if was_on and amps == 0 {
-      seconds_to_wait = box.delay_seconds
-      if box.phases().all(phase => minute[phase - 1] is not none) { expected.interruptions += 1 }
+      seconds_to_wait = box.restart_delay_seconds
+      if box.phases.all(phase => load[phase - 1] is not none) { interruptions += 1 }
     }
 
-    seconds_to_wait -= 60
+    seconds_to_wait -= home.interval
     was_on = amps > 0
-    expected.amps.push(amps)
-    expected.watt_minutes += amps * 230 * box.phases().size
+    draws.push(amps)
+    for _ in box.phases { millijoules += amps.units * home.volts * home.interval }
   }
 
-  expected
+  missing_readings = loads.count(load => load.has(none))
+  is_enough = millijoules >= home.need.units * 3_600_000
+  Night {
+    name: box.name,
+    outcome: if missing_readings > 0 { "gap" } else if is_enough { "met" } else { "short" },
+    energy_kwh: Thousandths.units(millijoules / 3_600_000),
+    interruptions,
+    missing_readings,
+    amps: draws,
+  }
 }
 
-// The highest total of any ten minutes in a row.
-pub fn busiest_ten(minutes: [List<Int?>], phase: Int) -> Int {
-  var highest = 0
-  for start in 0..=minutes.size - 10 {
-    highest = max(highest, minutes[start..start + 10].sum(minute => minute[phase - 1] else 0))
+pub data Totals is Json {
+  name: Text,
+  nights: Int = 0,
+  nights_met: Int = 0,
+  nights_short: Int = 0,
+  nights_with_gaps: Int = 0,
+  energy_kwh: Thousandths = 0,
+  worst_night_kwh: Thousandths? = none,
+  interruptions: Int = 0,
+}
+
+pub fn Totals.add(edit self, night: Night) {
+  @nights += 1
+  if night.outcome == "gap" {
+    @nights_with_gaps += 1
+    return
   }
 
-  highest
+  if night.outcome == "met" { @nights_met += 1 } else { @nights_short += 1 }
+  @energy_kwh += night.energy_kwh
+  @worst_night_kwh = min(@worst_night_kwh else night.energy_kwh, night.energy_kwh)
+  @interruptions += night.interruptions
+}
+
+pub data Peak is Json {
+  start: Text,
+  end: Text,
+  average_amps: Thousandths,
+  highest_amps: Thousandths?,
+  missing_readings: Int,
+}
+
+// Adds up every window afresh, and goes through them from the highest down.
+pub fn peaks(home: Home, posted: Posted, phase: Int) -> List<Peak> {
+  (first, last) = posted.first_and_last()
+  loads = posted.between(first, last + home.interval).map(load => load[phase - 1])
+  width = home.peak_minutes * 60 / home.interval
+  var windows = List<(Int, Int)>()
+  for start in 0..=loads.size - width {
+    windows.push((start, loads[start..start + width].sum(amps => amps?.units else 0)))
+  }
+
+  var found = List<Peak>(), starts = List<Int>()
+  for (start, total) in windows.sorted_by(((start, total)) => (-total, start)) {
+    if total == 0 or found.size == home.peak_count { break }
+    if starts.any(other => other < start + width and start < other + width) { continue }
+    starts.push(start)
+    window = loads[start..start + width]
+    found.push(Peak {
+      start: home.place.show(first + start * home.interval),
+      end: home.place.show(first + start * home.interval + home.peak_minutes * 60),
+      average_amps: Thousandths.units((total + width - 1) / width),
+      highest_amps: window.filter_map(amps => amps).max(),
+      missing_readings: window.count(amps => amps is none),
+    })
+  }
+
+  found
 }
