@@ -51,6 +51,16 @@ pub fn Place.show(self, at: Int) -> Text {
   "{local[..19]}{if offset < 0 { "-" } else { "+" }}{clock_text(offset.abs())}"
 }
 
+// These count from the night's midnight, so -60 is 23:00. Some places skip or repeat some of them.
+pub table Hours     | plug_in: Int | leave: Int {
+  overnight         | -60          | 240
+  evening_only      | -180         | -60
+  until_midnight    | -120         | 0
+  until_the_change  | 30           | 150
+  from_the_change   | 150          | 300
+  within_the_change | 135          | 165
+}
+
 fn clock_text(minutes: Int) -> Text {
   "{(minutes.floor_mod(1_440) / 60).zero_pad(2)}:{minutes.floor_mod(60).zero_pad(2)}"
 }
@@ -71,8 +81,7 @@ pub data Home {
   volts: Int,
   limit: Thousandths,
   interval: Int,
-  plug_in: Int,  // These two count from the night's midnight, so -120 is 22:00.
-  leave: Int,
+  hours: Hours,
   need: Thousandths,
   peak_minutes: Int,
   peak_count: Int,
@@ -82,8 +91,8 @@ pub data Home {
 
 // From the last time that could be `plug_in` to the first that could be `leave`.
 pub fn Home.night(self, number: Int) -> (Int, Int) {
-  start = @place.moments(number + 1, @plug_in).reversed()[0]
-  (start, max(start, @place.moments(number + 1, @leave)[0]))
+  start = @place.moments(number + 1, @hours.plug_in).reversed()[0]
+  (start, max(start, @place.moments(number + 1, @hours.leave)[0]))
 }
 
 // The body that creates its study.
@@ -97,29 +106,24 @@ pub fn Home.settings(self) -> Text {
     .put("interval_seconds", @interval)
     .put("first_day", @place.date(0))
     .put("last_day", @place.date(night_count))
-    .put("plug_in", clock_text(@plug_in))
-    .put("leave", clock_text(@leave))
+    .put("plug_in", clock_text(@hours.plug_in))
+    .put("leave", clock_text(@hours.leave))
     .put("need_kwh", @need)
     .finish()
 }
 
 fn one_of(edit rng: Rng, choices: [Int]) -> Int { choices[rng.below(choices.size)] }
 
-pub fn Home.random(place: Place, phases: Int, seed: u64) -> Home {
+pub fn Home.random(place: Place, hours: Hours, phases: Int, seed: u64) -> Home {
   var rng = random.new(seed)
-
-  // Some of these times are skipped or repeated, and some nights don't cross midnight.
-  plug_in = one_of(edit rng, [-180, -60, -15, 30, 105, 150])
-  leave = one_of(edit rng, [-60, 0, 105, 150, 210, 240, 300].filter(clock => clock > plug_in))
   var home = Home {
     place,
     phases,
     volts: rng.between(110, 240),
     limit: Thousandths.units(rng.between(20_000, 40_000)),
     interval: one_of(edit rng, [45, 60, 100, 300, 900]),
-    plug_in,
-    leave,
-    need: Thousandths.units(rng.between(1, (leave - plug_in) * 50)),
+    hours,
+    need: Thousandths.units(rng.between(1, (hours.leave - hours.plug_in) * 50)),
     peak_minutes: one_of(edit rng, [15, 30, 75]),
     peak_count: rng.between(1, 10),
   }

@@ -598,6 +598,7 @@ fn expect_model_nights(installer: TestClient, path: Str, house: Home, posted: mo
     expect summary.text_at("chargers.{index}.name") == expected.name
     expect summary.int_at("chargers.{index}.nights") == expected.nights
     expect summary.int_at("chargers.{index}.nights_met") == expected.nights_met
+    expect summary.text_at("chargers.{index}.verdict").contains(" on {expected.nights_met} of ")
   }
 }
 
@@ -636,15 +637,20 @@ fn compare_with_model(house: Home) {
   })
 }
 
-// A slow test gets few generated inputs, so this makes sure that each pair is tried.
-test "the reports agree with a plain model, in each place and on each supply" with scenarios {
-  (place, phases) = (each(homes.Place.all), each(1..=3))
-  compare_with_model(Home.random(place, phases, seed: u64(Int(place) * 3 + phases)))
+// A slow test gets few generated inputs, so this makes sure that each combination is tried.
+test "the reports agree with a plain model, for each kind of home" with scenarios {
+  (place, hours, phases) = (each(homes.Place.all), each(homes.Hours.all), each(1..=3))
+  seed = u64(Int(place) * 100 + Int(hours) * 10 + phases)
+  compare_with_model(Home.random(place, hours, phases, seed))
 }
 
-test "the reports agree with a plain model" (place: homes.Place, phases: units.Phase, seed: u64)
-    with scenarios {
-  compare_with_model(Home.random(place, phases, seed))
+test "the reports agree with a plain model" (
+  place: homes.Place,
+  hours: homes.Hours,
+  phases: units.Phase,
+  seed: u64,
+) with scenarios {
+  compare_with_model(Home.random(place, hours, phases, seed))
 }
 
 test "an old session needs the password to delete the account, and other installers stay"
