@@ -56,6 +56,7 @@ spec fn Reading.is_acceptable(self, settings: Settings, period: Span, now: Momen
 fn record(edit state: State, permit: Permit, readings: [Reading], now: Moment) {
   spec settings = permit.study.settings
   claim if fails { identical(state, old state) }
+  claim recording.only_adds_readings(old state, state, permit)
 
   // Every load that was posted is in the store, at its own time and phase, unless a higher one is.
   claim if succeeds {

@@ -29,16 +29,30 @@ pub spec fn is_highest(kept: Load, earlier: Load, readings: [Logged], slot: Int)
   }
 }
 
+// Whether only this study's blocks differ, and each of them still has all that it had.
+pub spec fn only_adds_readings(before: State, after: State, permit: Permit) -> Bool {
+  every at: (Text, Text, Int) {
+    identical(after.blocks.row(at), before.blocks.row(at))
+      or (at.0 == permit.installer()
+        and at.1 == permit.id
+        and adds_to(before.blocks.row(at), after.blocks.row(at), permit))
+  }
+}
+
+spec fn adds_to(old_row: Private<Block>?, new_row: Private<Block>?, permit: Permit) -> Bool {
+  written = new_row else return false
+  later = permit.block_in(written) else return false
+  replaced = old_row else return true
+  earlier = permit.block_in(replaced) else return false
+  later.keeps_all_of(earlier)
+}
+
 pub fn save(edit state: State, permit: Permit, readings: [Logged]) {
   claim every slot: Size {
     is_highest(saved_load(state, permit, slot), saved_load(old state, permit, slot), readings, slot)
   }
 
-  // No other study's readings are touched.
-  claim every other: (Text, Text, Int) {
-    (other.0 == permit.installer() and other.1 == permit.id)
-      or identical(state.blocks.row(other), (old state).blocks.row(other))
-  }
+  claim only_adds_readings(old state, state, permit)
 
   // A reading with no phases would make a block with nothing in it.
   measured = readings.filter(reading => reading.load != unlogged)
@@ -48,6 +62,7 @@ pub fn save(edit state: State, permit: Permit, readings: [Logged]) {
   }
 
   for number, group in groups {
+    invariant only_adds_readings(old state, state, permit)
     invariant every slot: Size {
       if _rest.has(slot / block_size) {
         saved_load(state, permit, slot) == saved_load(old state, permit, slot)
@@ -78,7 +93,7 @@ pub fn save(edit state: State, permit: Permit, readings: [Logged]) {
 
 fn save_block(edit state: State, permit: Permit, number: Int, readings: [Logged]) {
   proved require every reading in readings { reading.slot / block_size == number }
-  claim state.blocks.differs_only_at((old state).blocks, key(permit, number))
+  claim only_adds_readings(old state, state, permit)
   claim every slot: Size {
     if slot / block_size != number {
       saved_load(state, permit, slot) == saved_load(old state, permit, slot)
@@ -97,7 +112,9 @@ fn save_block(edit state: State, permit: Permit, number: Int, readings: [Logged]
   }
 
   var saved = block_at(state, permit, number) else Block.empty()
+  spec earlier = saved
   for done, reading in readings {
+    invariant saved.keeps_all_of(earlier)
     invariant every slot: Size {
       if slot / block_size == number {
         is_highest(

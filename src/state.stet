@@ -54,6 +54,8 @@ const blocks_per_purge = 200
 
 // Removes a batch of a deleted study's readings, and stays due until there are none.
 pub fn State.purge_some(edit self, edit tx: Tx, key: (Text, Text)) {
+  require not @studies.has(key.1)
+
   _ = @blocks.remove_range(:under(key), limit: blocks_per_purge)
   if @blocks.count_under(key) == 0 {
     @purges.remove(key)
@@ -131,7 +133,8 @@ pub State is saved_state.Stored {
       row is not none or blocks.count_under(key) == 0
     })
 
-    tx.guard_rule("a purge leaves no readings behind", leaves_nothing)
+    kept_leaves_nothing = tx.keeps_rule("a purge leaves no readings behind", leaves_nothing)
+    proved require kept_leaves_nothing
 
     nothing_lost = blocks.all_changes(before.blocks, ((installer, id, _), old_row, new_row) => {
       if not studies.has(id) { return true }
@@ -140,7 +143,9 @@ pub State is saved_state.Stored {
       new_row?.read(reader) is some(later) and later.keeps_all_of(earlier)
     })
 
-    tx.guard_rule("a reading is never lost or lowered while its study exists", nothing_lost)
+    kept_nothing_lost =
+      tx.keeps_rule("a reading is never lost or lowered while its study exists", nothing_lost)
+    proved require kept_nothing_lost
 
     // A slot is a count of intervals, and a phase that the supply lacks is stored just as a gap is.
     same_layout = studies.all_changes(before.studies, (_, old_row, new_row) => {
@@ -149,7 +154,8 @@ pub State is saved_state.Stored {
       now.phases == was.phases and now.interval_seconds == was.interval_seconds
     })
 
-    tx.guard_rule("a study's phases and interval never change", same_layout)
+    kept_same_layout = tx.keeps_rule("a study's phases and interval never change", same_layout)
+    proved require kept_same_layout
 
     // Otherwise a study could be deleted and put back with other settings, before its purge ends.
     starts_empty = studies.all_changes(before.studies, (id, old_row, new_row) => {

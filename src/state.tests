@@ -194,9 +194,9 @@ test "a purge takes a batch at a time, and can't end early" {
 }
 
 test "a study that hasn't been deleted can't be purged" {
-  expect broken_rule("ann", state => purge_study(edit state))
+  expect broken_rule("ann", state => { _ = state.blocks.remove_range(:under(("ann", "0"))) })
     == "a reading is never lost or lowered while its study exists"
-  expect broken_rule("", state => purge_study(edit state))
+  expect broken_rule("", state => { _ = state.blocks.remove_range(:under(("ann", "0"))) })
     == "only its installer or logger can change a study's readings"
 }
 
