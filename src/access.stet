@@ -19,9 +19,17 @@ pub fn own_study(caller: SignedIn<Text>, stored: Private<Study>) -> Study? {
 // A study that the caller has been let into.
 pub check Permit { reader: Reader, pub readonly id: Text, pub readonly study: Study }
 
+// Whether it holds this study, as it's stored now.
+spec fn Permit.is_for(self, state: State, id: Str) -> Bool {
+  @id == id and state.studies.row(id)?.read(@reader) == @study
+}
+
 // Someone else's study gets 404, as if it didn't exist.
 pub fn permit(state: State, caller: SignedIn<Text>, id: Str) -> Permit {
-  claim if succeeds { result.reader.owner == caller.id }
+  claim succeeds == (state.studies.row(id)?.owner == caller.id)
+  claim if succeeds {
+    result.reader.owner == caller.id and result.is_for(state, id)
+  }
 
   stored = error.found(state.studies.get(id))
   reader = private_rows.read_as(caller.id)
@@ -44,7 +52,7 @@ pub fn permit_with_key(
   }
 
   claim if succeeds {
-    state.studies.row(id)?.owner == result.reader.owner and result.id == id
+    state.studies.row(id)?.owner == result.reader.owner and result.is_for(state, id)
   }
 
   if api_keys.team_of(all, caller) != holder.team(id) { return permit(state, caller, id) }
@@ -55,6 +63,42 @@ pub fn permit_with_key(
   reader = private_rows.read_as(stored.owner)
   found = stored.read(reader) else panic("it's read as its owner")
   Permit { reader, id, study: found }
+}
+
+// Nothing calls this. It proves that whoever isn't a study's installer, and doesn't have the
+// right key, gets the very same refusal as if there were no such study.
+pub fn refusal_hides_study(
+  edit state: State,
+  all: Members,
+  caller: SignedIn<Text>,
+  id: Str,
+  holder: Holder?,
+) -> ProofOnly<Bool> fails nothing {
+  claim result
+
+  has_key = holder is some(wanted) and api_keys.team_of(all, caller) == wanted.team(id)
+  if has_key or state.studies.get(id)?.owner == caller.id { return proof_only(true) }
+  before = refusal(state, all, caller, id, holder)
+  state.studies.remove(id)
+  after = refusal(state, all, caller, id, holder)
+  proof_only(before is not none and identical(before, after))
+}
+
+fn refusal(
+  state: State,
+  all: Members,
+  caller: SignedIn<Text>,
+  id: Str,
+  holder: Holder?,
+) -> error.Error? {
+  _ = match holder {
+    some(wanted) => permit_with_key(state, all, caller, id, wanted)
+    none => permit(state, caller, id)
+  } catch failure {
+    return failure
+  }
+
+  none
 }
 
 pub fn Permit.installer(self) -> Str { @reader.owner }

@@ -711,3 +711,23 @@ test "nobody else can tell that Ann has another study" with scenarios {
     )
   })
 }
+
+// When a house draws power says when someone is in. The summary only covers the nights.
+test "only its installer can tell what a house drew by day" with scenarios {
+  set_time_limit(5m)
+  two_worlds.run(with_server, worlds => {
+    (ann, bo) = (sign_up("ann"), set_up_customer("bo").people[0])
+    path = logged_study(ann)
+    _ = new_charger(ann, path)
+    (logger, homeowner) = (key_for(ann, path, "logger"), key_for(ann, path, "homeowner"))
+    _ = worlds.secretly_either(
+      owner: ann,
+      outsiders: [bo, logger, homeowner, anonymous()],
+      () => ann.post("{path}/readings", batch("2027-02-04T12:00:00Z", ["40,40,40", "1,1,1"])),
+      () => ann.post("{path}/readings", batch("2027-02-04T12:00:00Z", ["0,0,null"])),
+    )
+
+    // Nor is a logger told whether its own reading was the higher one.
+    _ = logger.post("{path}/readings", batch("2027-02-04T12:00:00Z", ["20,20,20"]))
+  })
+}
