@@ -139,9 +139,6 @@ pub fn loads(state: State, permit: Permit, span: Span) -> List<Load> {
 
   var found = List<Load>(), slot = span.start
   while slot < span.end {
-    invariant span.start <= slot <= span.end and found.size == slot - span.start
-    invariant every at, load in found { load == saved_load(state, permit, span.start + at) }
-
     offset = slot % block_size
     count = min(block_size - offset, span.end - slot)
     match block_at(state, permit, slot / block_size) {

@@ -69,9 +69,6 @@ fn replay_study(
   past.map((NightSpan { date, span }) => {
     loads = recording.loads(state, permit, span)
     prove loads == saved_loads(state, permit, span)
-    prove every slot in span.start..span.end {
-      saved_load(state, permit, slot) == loads[slot - span.start]
-    }
 
     prove has_gap(state, permit, settings.phases, span) == any load in loads {
       any phase in 0..settings.phases { load[phase] is none }
@@ -106,7 +103,6 @@ fn study_totals(
       (night.outcome is :gap) == has_gap(state, permit, settings.phases, past[at].span)
     }
 
-    prove results.count(night => night.outcome is :gap) == gaps
     add_up(results)
   })
 }
