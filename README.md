@@ -62,22 +62,53 @@ with null for a phase that wasn't measured. A 400 names the `field` that's wrong
 | `GET /healthz` | Whether the server is up |
 
 ## How it's checked
-**Proved,** for any list of loads:
+**Proved about readings:**
+- Once a batch has been parsed, it passes its checks exactly when each reading begins an interval in
+  the study's days, is at most 5 minutes ahead, and has an entry for each phase. Otherwise none of it
+  is saved. The store can still refuse a good batch for lack of room.
+- For each time and phase, the store then holds the highest of what it had and what was posted. What
+  was never posted stays missing, and no other study's readings change.
+- Loads are read back slot for slot, with every missing one still missing. The stretch that's searched
+  for peaks runs exactly from the first reading to the last.
+
+**Proved about replays and peaks:**
+- Each night is replayed with each charger, beside just the loads that the store holds for it.
 - A charger only runs where each phase that it's wired to has a reading, and stays within the limit
   on each of them separately.
 - It's off, or between its minimum and maximum current, and it stays off for its restart delay. At
   any other time it takes all that fits.
-- A night's energy and interruptions are those of that replay. The night is met exactly when no
-  reading of any phase is missing and the energy covers the need. Only such nights are counted as met.
-- No window of the chosen length is higher than the first peak, wherever it begins, and each later
-  peak is the highest that doesn't overlap the earlier ones.
-- Merging a reading into the log lowers no load, and makes none up.
+- A night's energy and interruptions are those of that replay. The night is a gap exactly when the
+  store lacks a reading of any phase, and is met exactly when it has no gap and the energy covers the
+  need.
+- The totals count each night once, as met, short or a gap. Their energy, worst night and interruptions
+  are exactly those of the nights without gaps.
+- No window of the saved log has a higher average than the first peak, wherever it begins. Each later
+  peak is the highest that doesn't overlap the earlier ones, and a tie goes to the earliest.
 
-**Checked on every change,** which isn't saved otherwise: only its installer changes a study, only
-its installer or logger adds readings, no reading is lost or lowered while its study exists, and
-the removal of a deleted study's readings doesn't end until all are gone.
+**Proved for every route and job,** and also checked on every change: no reading is lost or lowered
+while its study exists, a study's phases and interval never change, and the removal of a deleted
+study's readings doesn't end until all are gone.
 
-**Only tested:** finding the loads that those proofs start from (time zones, clock changes, saving
-and reading back), the comparison's total energy and interruptions, and turning results into
-replies. The reports are compared with a plain model, from request to reply. Tests also cover who may
-use each route, crashes, a full disk, callers who act at once, and the largest study.
+**Proved about access:** the lookup that a study's routes use lets in only its installer, or the key
+that the route allows while that installer's account exists. Another installer, or another key, gets
+the same refusal as if there were no such study.
+
+**Checked on every change,** which isn't saved otherwise, but not proved:
+- Only its installer changes a study, and only its installer or logger adds readings.
+- A reading lies within its study's days and phases, and no change of the days or the time zone leaves
+  one out.
+- Deleting a study starts the removal of its readings, and a new study inherits none.
+- An installer stays within 1,000 studies, and their room for readings.
+
+**Where the proofs stop.** They cover calls that return, and take the store's word that it keeps its
+rows. These are only tested:
+- When a study's days and nights begin and end, with time zones and clock changes, and which nights
+  are over.
+- Parsing a request, signing in, and the end of a key that's replaced or revoked.
+- That each route passes the right caller, settings and window to the proved code, and puts each result
+  under the right charger, phase and time in its reply.
+
+Every report is compared with a plain model, from request to reply, on random homes with one to three
+phases and through changes of the clocks. Tests also break each of the store's rules, and cover who may
+use each route, that outsiders can't tell what a house drew, crashes, a full disk, callers who act at
+once, the largest study, and an installer who runs out of room.
