@@ -107,6 +107,8 @@ rows. These are only tested:
 - Parsing a request, signing in, and the end of a key that's replaced or revoked.
 - That each route passes the right caller, settings and window to the proved code, and puts each result
   under the right charger, phase and time in its reply.
+- A peak's other figures as they're shown: the rounding of its average, its highest reading and how many
+  are missing.
 
 Every report is compared with a plain model, from request to reply, on random homes with one to three
 phases and through changes of the clocks. Tests also break each of the store's rules, and cover who may
