@@ -405,6 +405,34 @@ test "a night when the clocks change needs a reading for each of its real hours"
   })
 }
 
+test "a gap beside a change of the clocks still makes its night a gap" with scenarios {
+  // London's clocks skip from 01:00 to 02:00 in spring, and show that hour twice in autumn. Each
+  // log has an hour of readings, which leaves out the end of the night, its start, or all of it.
+  (evening, plug_in, leave, logged_from) = each(
+    ("2026-03-28"[..], "23:00"[..], "01:00"[..], "2026-03-28T23:00:00+00:00"[..]),
+    ("2026-03-28"[..], "01:30"[..], "03:30"[..], "2026-03-29T02:30:00+01:00"[..]),
+    ("2026-10-24"[..], "01:00"[..], "01:45"[..], "2026-10-24T12:00:00+01:00"[..]),
+  )
+
+  with_server(() => {
+    ann = sign_up("ann")
+    path = new_study(ann, study.Settings {
+      ..home(),
+      time_zone: "Europe/London",
+      first_day: samples.date("2026-03-28"),
+      last_day: samples.date("2026-10-25"),
+      plug_in: samples.clock(plug_in),
+      leave: samples.clock(leave),
+      need_kwh: 4,
+    })
+
+    _ = new_charger(ann, path)
+    body = batch(logged_from, List.filled(4, "5,5,5"[..]))
+    expect ann.post("{path}/readings", body).status() == 204
+    expect ann.get("{path}/nights/{evening}").text_at("chargers.0.outcome") == "gap"
+  })
+}
+
 test "a peak is found across midnight, on its own phase" with scenarios {
   with_server(() => {
     ann = sign_up("ann")
