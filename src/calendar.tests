@@ -73,3 +73,56 @@ test "any zone's nights and days can be worked out, around each change of its cl
     }
   }
 }
+
+const quarters_per_day = 96
+
+// What the home's clocks show as a slot of 15 minutes begins, in quarter hours since 1970.
+fn shown_at(local: Zone, slot: Int) -> Int {
+  slot + local.offset_at(Moment.from_seconds(slot * 900)).seconds / 900
+}
+
+// The slots near `change` at which the clocks show this time, or have just jumped over it.
+fn slots_reaching(local: Zone, change: Int, shown: Int) -> List<Int> {
+  List.filled_by(80, step => change - 40 + step).filter(slot => {
+    shown_at(local, slot) == shown or shown_at(local, slot - 1) < shown < shown_at(local, slot)
+  })
+}
+
+fn time_of_day(shown: Int) -> TimeOfDay {
+  TimeOfDay.from_ms_since_midnight(shown % quarters_per_day * 900_000)
+}
+
+// A zone and a slot for each way that clocks have changed: at what time of day, and by how much.
+fn kinds_of_change() -> List<(Zone, Int)> {
+  var kinds = Map<(Int, Int), (Zone, Int)>()
+  for name in tzdata.names() {
+    local = tzdata.load(name) else panic("it's listed")
+    var at = moment("2000-01-05T00:00:00Z")
+    while local.next_change(at) is some(change) and change < moment("2030-01-01T00:00:00Z") {
+      (before, after) = (local.offset_at(at).seconds, local.offset_at(change).seconds)
+      kinds[((change.seconds() + before) % 86_400, after - before)] =
+        (local, change.seconds() / 900)
+      at = change
+    }
+  }
+
+  kinds.values()
+}
+
+test "a night is the shortest stretch from the clocks reaching plug_in to their reaching leave" {
+  for (local, change) in kinds_of_change() {
+    around = shown_at(local, change - 1)
+    for plug_in in around - 10..around + 10 {
+      evening = time.date(Moment.from_seconds(plug_in * 900) - 12h)
+      starts = slots_reaching(local, change, plug_in)
+      for leave in plug_in + 1..=around + 10 {
+        settings = Settings { ..home(), plug_in: time_of_day(plug_in), leave: time_of_day(leave) }
+        night = Calendar { settings, local }.night_of(evening)
+        ends = slots_reaching(local, change, leave)
+        expect starts.has(night.start) and ends.has(night.end)
+        lengths = starts.flat_map(start => ends.map(end => end - start))
+        expect lengths.filter(length => length >= 0).min() == night.end - night.start
+      }
+    }
+  }
+}

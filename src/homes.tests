@@ -32,17 +32,18 @@ pub fn Place.date(self, number: Int) -> Text {
   "{time.date(Moment.from_seconds(@midnight(number)))}"
 }
 
+fn Place.change(self) -> Int { @midnight(2) + (@change_at - @offset_before) * 60 }
+
 fn Place.offset_at(self, at: Int) -> Int {
-  change = @midnight(2) + (@change_at - @offset_before) * 60
-  if at < change { @offset_before } else { @offset_after }
+  if at < @change() { @offset_before } else { @offset_after }
 }
 
-// When the clocks show this time. There are two answers if they repeat it or skip it.
+// When the clocks show this time, or jump over it. There are two answers if they repeat it.
 fn Place.moments(self, number: Int, clock: Int) -> List<Int> {
   shown = @midnight(number) + clock * 60
   guesses: List<Int> = [shown - @offset_before * 60, shown - @offset_after * 60]
   real = guesses.filter(at => at + @offset_at(at) * 60 == shown)
-  if real.is_empty() { guesses.sorted() } else { real.sorted() }
+  if real.is_empty() { [@change()] } else { real.sorted() }
 }
 
 pub fn Place.show(self, at: Int) -> Text {
@@ -89,10 +90,10 @@ pub data Home {
   readings: List<Reading> = [],  // in the order that they're posted
 }
 
-// From the last time that could be `plug_in` to the first that could be `leave`.
+// From the last time that could be `plug_in` to the next that could be `leave`.
 pub fn Home.night(self, number: Int) -> (Int, Int) {
   start = @place.moments(number + 1, @hours.plug_in).reversed()[0]
-  (start, max(start, @place.moments(number + 1, @hours.leave)[0]))
+  (start, @place.moments(number + 1, @hours.leave).filter(end => end >= start)[0])
 }
 
 // The body that creates its study.
