@@ -29,7 +29,9 @@ SPEC.md is a short brief. These are the readings that were chosen, and each chan
 ## Other rules
 - A study's nights run from the evening of `first_day` to the morning of `last_day`. Each goes by its
   evening's date, even if the car is plugged in after midnight, and is counted once it's over.
-- A night follows the home's clocks. If they skip or repeat `plug_in` or `leave`, it's the shorter one.
+- A night follows the home's clocks. If they skip `plug_in` or `leave`, that comes when they jump, so a
+  night that they skip altogether is empty, and short. If they repeat either, the night runs from the
+  later `plug_in` to the next `leave`.
 - One missing reading on any phase makes a night a gap, even on a phase that the charger doesn't use.
 - Nights with gaps add nothing to the comparison's energy, worst night or interruptions.
 - Each night starts afresh, with no restart delay. A delay is rounded up to whole intervals.

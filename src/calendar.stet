@@ -62,16 +62,24 @@ fn Calendar.night_of(self, evening: Date) -> Span {
     (evening, evening)
   }
 
-  // If the clocks skip or repeat either time, the car gets the shorter night.
+  // If the clocks repeat either time, the car gets the shorter night.
   (_, start) = @earliest_and_latest(first, plug_in)
-  (end, _) = @earliest_and_latest(last, leave)
-  @span(start, max(start, end))
+  (early_end, late_end) = @earliest_and_latest(last, leave)
+  @span(start, if start <= early_end { early_end } else { late_end })
 }
 
+// When the clocks reach this time. If they skip it, that's when they jump.
 fn Calendar.earliest_and_latest(self, date: Date, clock: TimeOfDay) -> (Moment, Moment) {
   match @local.to_moment(LocalTime { date, time: clock }) {
     :unique(only) => (only, only)
-    :ambiguous(earlier, later) | :skipped(earlier, later) => (earlier, later)
+    :ambiguous(earlier, later) => (earlier, later)
+    :skipped(before_jump, _) => {
+      jump = @local.next_change(before_jump) else panic("the clocks jump over a skipped time")
+
+      // Some zones have jumped at 00:01, which may be partway through a slot.
+      next_slot = Moment.from_seconds(jump.seconds().round_up(@settings.interval_seconds))
+      (next_slot, next_slot)
+    }
   }
 }
 

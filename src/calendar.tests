@@ -27,9 +27,14 @@ test "a night is an hour shorter or longer when the clocks change" {
   expect in_berlin("2027-10-30", "22:00", "06:00").1 == 540
 }
 
-test "a time that the clocks skip or repeat gives the shorter night" {
-  expect in_berlin("2027-03-27", "02:30", "06:00") == ("2027-03-28T03:30:00+02:00", 150)
+test "a time that the clocks skip comes when they jump" {
+  expect in_berlin("2027-03-27", "02:30", "06:00") == ("2027-03-28T03:00:00+02:00", 180)
+  expect in_berlin("2027-03-27", "22:00", "02:00").1 == 240
   expect in_berlin("2027-03-27", "02:15", "02:45").1 == 0
+}
+
+test "a time that the clocks repeat gives the shorter night" {
+  expect in_berlin("2027-10-30", "02:15", "02:45") == ("2027-10-31T02:15:00+01:00", 30)
   expect in_berlin("2027-10-30", "02:30", "06:00") == ("2027-10-31T02:30:00+01:00", 210)
   expect in_berlin("2027-10-30", "22:00", "02:30").1 == 270
 }
