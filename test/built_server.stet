@@ -17,12 +17,17 @@ pub fn start() -> exec.Child {
   server
 }
 
+fn address() -> Url { settings.url("URL") else panic("URL isn't set") }
+
+fn anonymous() -> web.Client { web.Client { site: web.site(address()), timeout: 60s } }
+
+// A client who sends this session's token, or this key.
+pub fn with_token(token: Str) -> web.Client {
+  web.Client { ..anonymous(), auth: web.bearer_from_secret(copy token, address()) }
+}
+
 // A client who is signed in as a new installer.
 pub fn sign_up(name: Str) -> web.Client {
-  url = settings.url("URL") else panic("URL isn't set")
-  var api = web.Client { site: web.site(url), timeout: 60s }
   login = Login { name, password: "a long password" }
-  token = api.post_json<Joined>("/join", json.encode(login)).token
-  api.auth = web.bearer_from_secret(copy token, url)
-  api
+  with_token(anonymous().post_json<Joined>("/join", json.encode(login)).token)
 }
