@@ -69,11 +69,31 @@ fn check_crowd(crowd: [Poster], apart: Duration, bystander: Poster) {
       panic("a bystander waited for {ahead} batches of {blocks_each} blocks")
     }
   }
+
+  // Only a scattered batch may be put off, and then only for another. It can be sent again.
+  may_be_put_off = blocks_each > 16 and posts.any(post => post.status == 204)
+  for post in posts {
+    if not (post.status == 204 or (post.status == 429 and may_be_put_off)) {
+      panic("a batch of {blocks_each} blocks got {post.status}")
+    }
+  }
+
+  put_off = posts.find_where(post => post.status == 429) else return
+  if crowd[put_off].post(readings).status != 204 { panic("a batch was refused by an idle server") }
 }
 
 fn main() {
   server = start()
   (ann, bystander) = (sign_up("ann"), logger_of_new_study(sign_up("bo")))
-  check_crowd(List.filled_by(crowd_size, _ => logger_of_new_study(ann)), 10m, bystander)
+  loggers = List.filled_by(crowd_size, _ => logger_of_new_study(ann))
+  installers = List.filled_by(crowd_size, number => {
+    api = sign_up("installer{number}")
+    Poster { api, id: api.post_json<Made>("/studies", home).id }
+  })
+
+  for crowd in [loggers, installers] {
+    for apart in [1s, 4s, 2m, 10m] { check_crowd(crowd, apart, bystander) }
+  }
+
   _ = exec.stop(server, :kill, 0s)
 }
