@@ -54,4 +54,6 @@ SPEC.md is a short brief. These are the readings that were chosen, and each chan
   has up to 20 chargers. A batch has up to 2,000 readings. A report has up to 10 peaks for each phase,
   over a window of up to a day.
 - An installer has up to 1,000 studies, and room for 60 million readings, or fewer if they're scattered.
-- When the server is busy, a report on a very large study can get 429, and can be asked for again.
+- Readings are stored in blocks of 600 intervals. Batches that touch over 16 blocks are saved one at a
+  time, and one that has waited a second for its turn gets 429, saves nothing, and can be sent again.
+- When the server is busy, a report on a very large study can get 429 or 503, and can be asked for again.

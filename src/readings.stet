@@ -1,9 +1,11 @@
 // The route to which a logger, or its installer, posts readings.
+import error
 import json { Json }
 import server/http { Request, Response, SignedIn }
+import server/slots
 import server/verbs { Verbs }
 import ./access { Permit }
-import ./block { covers, unlogged }
+import ./block { block_size, covers, unlogged }
 import ./calendar { Calendar, Span }
 import ./recording { Logged, saved_load }
 import ./state { database, State }
@@ -27,8 +29,33 @@ data Batch is Json {
 // How far ahead of the server's clock a logger's may be.
 const clock_tolerance = 5m
 
-// Saves all of the readings, or none.
+// A full batch with no gaps touches at most five blocks.
+const max_ordinary_blocks = 16
+
+fn Batch.is_scattered(self, settings: Settings) -> Bool {
+  block_seconds = block_size * settings.interval_seconds
+  Set.of(@readings.map(reading => reading.at.seconds() / block_seconds)).size > max_ordinary_blocks
+}
+
+// Each block that a batch touches is rewritten while every other writer waits. So scattered batches
+// join the store's queue one at a time, whoever sent them, since anyone can get more keys or
+// accounts.
 fn add(caller: SignedIn<Text>, request: Request, id: Str, batch: Batch) -> Response {
+  permit = access.permit_with_key(database.state(), database.members(), caller, id, :logger)
+  if not batch.is_scattered(permit.study.settings) { return save(caller, request, id, batch) }
+  slots.run_when_free(
+    "scattered batches",
+    () => 1,
+    1s,
+    () => save(caller, request, id, batch),
+  ) else {
+    busy = error.new(429, "The server is busy. Send these readings again.", code: "busy")
+    fail error.with_retry_after(busy, 1s)
+  }
+}
+
+// Saves all of the readings, or none.
+fn save(caller: SignedIn<Text>, request: Request, id: Str, batch: Batch) -> Response {
   database.write(request, caller, (state, tx) => {
     permit = access.permit_with_key(state, tx.members, caller, id, :logger)
     record(edit state, permit, batch.readings, tx.now)
