@@ -80,18 +80,22 @@ with null for a phase that wasn't measured. A 400 names the `field` that's wrong
 - A night's energy and interruptions are those of that replay. The night is a gap exactly when the
   store lacks a reading of any phase, and is met exactly when it has no gap and the energy covers the
   need.
-- The totals count each night once, as met, short or a gap. Their energy, worst night and interruptions
-  are exactly those of the nights without gaps.
+- A charger's totals count each of its own nights once, as met, short or a gap. Their energy, worst
+  night and interruptions are exactly those of the nights without gaps.
 - No window of the saved log has a higher average than the first peak, wherever it begins. Each later
-  peak is the highest that doesn't overlap the earlier ones, and a tie goes to the earliest.
+  peak is the highest that doesn't overlap the earlier ones, and a tie goes to the earliest. These
+  averages count a missing reading as 0 A, so a real peak can be understated, or missed, in a gap.
+- A peak's average is its window's, rounded up to a milliamp. Its highest reading and its count of
+  missing ones are exact.
 
 **Proved for every route and job,** and also checked on every change: no reading is lost or lowered
 while its study exists, a study's phases and interval never change, and the removal of a deleted
 study's readings doesn't end until all are gone.
 
-**Proved about access:** the lookup that a study's routes use lets in only its installer, or the key
-that the route allows while that installer's account exists. Another installer, or another key, gets
-the same refusal as if there were no such study.
+**Proved about access:** the lookup that a study's routes use lets in its installer, or the key that
+the route allows while that installer's account exists, and nobody else. No key passes for another
+study's or another holder's. Another installer, or another key, gets the same refusal as if there were
+no such study.
 
 **Checked on every change,** which isn't saved otherwise, but not proved:
 - Only its installer changes a study, and only its installer or logger adds readings.
@@ -107,8 +111,7 @@ rows. These are only tested:
 - Parsing a request, signing in, and the end of a key that's replaced or revoked.
 - That each route passes the right caller, settings and window to the proved code, and puts each result
   under the right charger, phase and time in its reply.
-- A peak's other figures as they're shown: the rounding of its average, its highest reading and how many
-  are missing.
+- That a crowd's scattered batches don't hold up other loggers.
 
 Every report is compared with a plain model, from request to reply, on random homes with one to three
 phases and through changes of the clocks. Tests also break each of the store's rules, and cover who may

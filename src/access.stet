@@ -55,6 +55,14 @@ pub fn permit_with_key(
     state.studies.row(id)?.owner == result.reader.owner and result.is_for(state, id)
   }
 
+  // Nobody with the right to come in is refused.
+  claim succeeds
+    == if api_keys.team_of(all, caller) == holder.team(id) {
+      state.studies.row(id) is some(row) and all.get(row.owner) is not none
+    } else {
+      state.studies.row(id)?.owner == caller.id
+    }
+
   if api_keys.team_of(all, caller) != holder.team(id) { return permit(state, caller, id) }
   stored = error.found(state.studies.get(id))
 

@@ -77,6 +77,15 @@ fn saved_peaks(
       <= (result.first()?.average_amps.units else 0) * width
   }
 
+  // Nor is any overstated: each average is that of some window.
+  claim every shown in result {
+    any start in logged.start..=logged.end - width {
+      total = range_list(start, start + width)
+        .sum(slot => saved_load(state, permit, slot)[phase - 1]?.units else 0)
+      0 <= shown.average_amps.units * width - total < width
+    }
+  }
+
   days = Calendar(permit.study.settings)
   loads = recording.phase_loads(state, permit, logged, phase)
   prove every start in logged.start..=logged.end - width {
@@ -95,6 +104,15 @@ fn describe(
   days: Calendar,
   logged: Span,
 ) -> PeakResponse {
+  require 0 <= peak.start <= loads.size - width
+  spec window = loads[peak.start..peak.start + width]
+
+  // The average is rounded up, by less than a milliamp.
+  claim 0 <= result.average_amps.units * width - peak.total < width
+  claim window.has(result.highest_amps)
+  claim every load in window { (load else 0) <= result.highest_amps }
+  claim result.missing_readings == window.count(load => load is none)
+
   readings = loads[peak.start..peak.start + width].filter_map(load => load)
   PeakResponse {
     start: days.show(logged.start + peak.start),

@@ -89,6 +89,13 @@ fn study_totals(
   spec gaps = past.count(night => has_gap(state, permit, settings.phases, night.span))
   claim result.size == permit.study.candidates.size
 
+  // Each candidate's totals are those of its own replays.
+  claim every index, candidate in permit.study.candidates {
+    result[index] == add_up(past.map(night => {
+      replay_night(settings, candidate.charger, saved_loads(state, permit, night.span))
+    }))
+  }
+
   // No night is left out, and none with a gap in the store is counted as met, or as short.
   claim every totals in result {
     totals.nights == past.size

@@ -40,6 +40,11 @@ pub fn Holder.team(self, study_id: Str) -> Text {
   }
 }
 
+// No key passes for another holder's, or for another study's.
+claim every holder: Holder, other: Holder, id: Text, other_id: Text {
+  if holder.team(id) == other.team(other_id) { holder == other and id == other_id }
+}
+
 // Fails with 400 unless the fields make sense together.
 pub fn Settings.validate(self) {
   _ = error.check_field("time_zone", tzdata.load(@time_zone), "must be a name like Europe/Berlin")
