@@ -8,11 +8,23 @@ SPEC.md is a short brief. These are the readings that were chosen, and each chan
 - **Does the car stop once it has what it needs?** No. It takes all that fits until it leaves, so
   that chargers can be told apart on good nights too. Interruptions are counted for the whole night.
 - **What is a sustained peak?** The highest average on one phase over a window of a chosen length.
-  A missing reading counts as 0 A, so a dropped reading can't hide a peak, and the peak says so.
+  A missing reading counts as 0 A, and the peak says how many it lacks. So a gap can hide a peak:
+  40 A, a gap and 40 A rank below three readings of 30 A. Averaging only what was logged would find
+  it, but would also call one reading beside a long gap a sustained peak.
 - **What if the house alone is over the limit on a phase that the charger isn't wired to?** The
   charger carries on, since it adds nothing there.
 - **Is a reading an average or a maximum?** The replay takes it as the load for its whole interval.
   A logger that averages can hide shorter surges. Negative currents, as from solar panels, are refused.
+- **Should an installer be able to take back a false reading?** They can't, so one spike from a faulty
+  logger or a stolen key stays in the reports until the study is deleted. Allowing it would loosen rule 5.
+
+These two are about who may use the service.
+
+- **Should anyone be able to sign up?** They can, and each limit on data is for one account. So many
+  accounts can fill the server, at about 20 MB of memory each, and nobody can then add a study or a
+  charger. Invitations would stop that.
+- **Should issuing a key need the password?** It doesn't, and keys don't expire. So a key that's issued
+  with a stolen session works until the installer replaces or revokes it.
 
 ## Rules that must always hold
 1. The charger never pushes any phase of my supply over the limit, and spare current on one phase
@@ -25,10 +37,12 @@ SPEC.md is a short brief. These are the readings that were chosen, and each chan
    No change of its phases, interval, days or time zone hides that load or gives it another meaning.
 6. Nobody sees or changes my study but me. Its logger can only add readings, and its homeowner can
    only see the summary.
+7. My logger isn't kept waiting by a crowd's scattered batches, however many keys or accounts they have.
 
 ## Other rules
 - A study's nights run from the evening of `first_day` to the morning of `last_day`. Each goes by its
-  evening's date, even if the car is plugged in after midnight, and is counted once it's over.
+  evening's date, even if the car is plugged in after midnight, and is counted once it's over. Hours
+  that don't cross midnight belong to the day before if they begin before noon, even 09:00 to 17:00.
 - A night follows the home's clocks. If they skip `plug_in` or `leave`, that comes when they jump, so a
   night that they skip altogether is empty, and short. If they repeat either, the night runs from the
   later `plug_in` to the next `leave`.
