@@ -19,6 +19,7 @@ import ./readings
 import ./reports
 import ./state { database }
 import ./studies
+import ./study_car
 import ./study_keys
 
 // A stored row can only be read by the store's rules, and through three functions that each claim
@@ -35,6 +36,7 @@ fn add_routes(edit router: http.Router<Text>) {
   studies.add_routes(edit router)
   readings.add_routes(edit router)
   candidates.add_routes(edit router)
+  study_car.add_routes(edit router)
   reports.add_routes(edit router)
   peak_report.add_routes(edit router)
   study_keys.add_routes(edit router)

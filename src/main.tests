@@ -9,10 +9,11 @@ import server/scenarios {
   wait,
 }
 import server/two_worlds
+import ./car { Car, CarFields }
 import ./charger { Charger }
 import ./homes { Home }
 import ./model
-import ./samples { home, moment, wallbox }
+import ./samples { hatchback, home, moment, wallbox }
 import ./study
 import ./units
 
@@ -261,6 +262,105 @@ test "chargers that are added at once are all kept, up to 20" with scenarios {
 
     expect statuses.sorted() == [201, 201, 409]
     expect ann.get("{path}/chargers").int_at("chargers.size") == 20
+  })
+}
+
+fn set_car(installer: TestClient, path: Str, car: Car = hatchback()) {
+  reply = installer.put("{path}/car", json.encode(car))
+  expect reply.status() == 200 and reply.body == json.encode(car)
+}
+
+test "a study's one car is saved, replaced and removed, and goes with its study" with scenarios {
+  with_server(() => {
+    ann = sign_up("ann")
+    (path, other) = (new_study(ann), new_study(ann))
+    expect ann.get("{path}/car").status() == 404 and ann.delete("{path}/car").status() == 404
+
+    full = CarFields { ..hatchback(), start_kwh: 40 }
+    set_car(ann, path)
+    set_car(ann, path, full)
+    power_loss()
+    start([])
+    expect ann.get("{path}/car").body == json.encode(full)
+    expect ann.get("{other}/car").status() == 404
+
+    expect ann.delete("{path}/car").status() == 204 and ann.get("{path}/car").status() == 404
+    set_car(ann, path)
+    expect ann.delete(path).status() == 204 and ann.get("{path}/car").status() == 404
+  })
+}
+
+test "a car with a wrong or missing field is refused by its name, and the saved one stays"
+    with scenarios {
+  with_server(() => {
+    ann = sign_up("ann")
+    path = new_study(ann)
+    set_car(ann, path)
+    saved = json.encode(hatchback())
+    cases: List<(Str, List<Str>)> = [
+      ("battery_kwh", ["0", "1000.001", "40.0001"]),
+      ("start_kwh", ["-0.001", "40.001"]),
+      ("efficiency_percent", ["49", "101", "90.5"]),
+      ("phases", ["0", "4"]),
+      ("max_amps", ["0", "1000.001"]),
+      ("driving_kwh", ["[5,5,5,5,8,30]", "[5,5,5,5,8,30,4,4]", "null"]),
+    ]
+
+    for (field, wrong_values) in cases {
+      good = "\"{field}\":{ann.get("{path}/car").json_at(field)}"
+      var bodies = wrong_values.map(wrong => saved.replace(good, "\"{field}\":{wrong}"))
+      bodies.push(saved.replace("{good},", "").replace(",{good}", ""))
+      for body in bodies {
+        reply = ann.put("{path}/car", body)
+        expect reply.status() == 400 and reply.text_at("field") == field
+      }
+    }
+
+    for wrong in ["-1", "1000.001", "0.0001"] {
+      reply = ann.put("{path}/car", saved.replace("30.000", wrong))
+      expect reply.status() == 400 and reply.text_at("field") == "driving_kwh[5]"
+    }
+
+    expect ann.get("{path}/car").body == saved
+  })
+}
+
+test "only a study's installer can use its car's routes" with scenarios {
+  with_server(() => {
+    ann = sign_up("ann")
+    path = new_study(ann)
+    set_car(ann, path)
+    for (client, status) in [
+      (sign_up("bo"), 404),
+      (key_for(ann, path, "logger"), 401),
+      (key_for(ann, path, "homeowner"), 401),
+    ] {
+      expect client.get("{path}/chargers").status() == status
+      expect client.get("{path}/car").status() == status
+      expect client.put("{path}/car", json.encode(CarFields { ..hatchback(), phases: 1 })).status()
+        == status
+      expect client.delete("{path}/car").status() == status
+    }
+
+    expect ann.get("{path}/car").body == json.encode(hatchback())
+  })
+}
+
+test "a car, a charger and a setting that are saved at once are all kept" with scenarios {
+  with_server(() => {
+    ann = sign_up("ann")
+    path = new_study(ann)
+    calls = [
+      ann.new_request("PUT", "{path}/car", json.encode(hatchback())),
+      ann.new_request("POST", "{path}/chargers", json.encode(wallbox())),
+      ann.new_request("PATCH", path, `{"volts":240}`),
+    ]
+
+    statuses = simulate(only: [], () => tasks.map_index(3, index => calls[index].send().status()))
+    expect statuses == [200, 201, 200]
+    expect ann.get("{path}/car").body == json.encode(hatchback())
+    expect ann.get("{path}/chargers").int_at("chargers.size") == 1
+    expect ann.get(path).int_at("volts") == 240
   })
 }
 
@@ -707,6 +807,7 @@ fn set_up_customer(name: Str) -> Customer {
   path = new_study(owner, study.Settings { ..home(), name: "{name}'s client" })
   _ = owner.post("{path}/readings", batch("2027-02-01T23:00:00Z", ["1,2,3", "4,5,6"]))
   _ = new_charger(owner, path, Charger { ..wallbox(), name: "{name}'s charger" })
+  set_car(owner, path)
   _ = owner.get("{path}/nights/2027-02-01")
   (logger, homeowner) = (key_for(owner, path, "logger"), key_for(owner, path, "homeowner"))
   _ = logger.post("{path}/readings", batch("2027-02-01T23:30:00Z", ["7,8,9"]))

@@ -207,7 +207,7 @@ fn show_night(caller: SignedIn<Text>, request: Request, id: Str, date: Date) -> 
   now = Clock.now()
   database.read(request, state => {
     permit = access.permit(state, caller, id)
-    Study { settings, candidates } = permit.study
+    Study { settings, candidates, .. } = permit.study
     days = Calendar(settings)
     nights = days.past_nights(now)
     span = error.found(nights.first_where(past => past.date == date)).span

@@ -1,5 +1,6 @@
 // Values that several files of tests start from.
 import time { Date, TimeOfDay }
+import ./car { Car, CarFields }
 import ./charger { Charger }
 import ./study { Settings }
 import ./units { Amps, Current, Load }
@@ -28,6 +29,18 @@ pub fn home() -> Settings {
 // A 7 kW charger on phase 1, which restarts at once.
 pub fn wallbox() -> Charger {
   Charger { name: "Wallbox", phases: [1], min_amps: 6, max_amps: 32, restart_delay_seconds: 0 }
+}
+
+// A car that makes a long trip on Saturdays.
+pub fn hatchback() -> Car {
+  CarFields {
+    battery_kwh: 40,
+    start_kwh: 10,
+    efficiency_percent: 100,
+    phases: 3,
+    max_amps: 16,
+    driving_kwh: [5, 5, 5, 5, 8, 30, 4],
+  }
 }
 
 // Loads of so many amps on phase 1, and none on the others. A negative number is a missing reading.

@@ -3,6 +3,7 @@ import error
 import json { Json }
 import time { Date, TimeOfDay }
 import tzdata
+import ./car { Car }
 import ./charger { Charger }
 import ./units { Interval, Name, Need, Phase, PositiveAmps, Volts }
 
@@ -26,7 +27,7 @@ pub data Settings is Json {
 }
 
 pub data Candidate { id: Text, charger: Charger }
-pub data Study { settings: Settings, candidates: List<Candidate> = [] }
+pub data Study { settings: Settings, candidates: List<Candidate> = [], car: Car? = none }
 
 // Someone whom the installer can give a key to one study.
 pub type Holder = logger | homeowner
