@@ -1,5 +1,7 @@
 // The household's car: its battery, what it can take from a charger, and how far it's driven.
 import json { Json }
+import time { Date }
+import ./charger { Charger }
 import ./units { Energy, Phase, PositiveAmps }
 
 // Energy in a battery, or taken out of one by driving.
@@ -22,3 +24,45 @@ pub data CarFields is Json {
 }
 
 pub type Car = CarFields where it.start_kwh <= it.battery_kwh
+
+// What the night of this date has to cover, which is the next day's driving.
+pub fn CarFields.need_for(self, evening: Date) -> Charge {
+  claim result == @driving_kwh[if evening.weekday() == 7 { 0 } else { evening.weekday() }]
+
+  @driving_kwh[evening.weekday() % 7]  // Weekdays count from 1, and the list from 0.
+}
+
+// The charger on just the phases that this car uses.
+pub fn CarFields.connected_to(self, charger: Charger) -> Charger {
+  claim result.phases == charger.phases[..min(@phases, charger.phases.size)]
+  claim result == Charger { ..charger, phases: result.phases }
+
+  Charger { ..charger, phases: copy charger.phases.first_items(@phases) }
+}
+
+// The whole watt-hours that the battery gains from so many at the wall.
+pub spec fn gain(car: Car, watt_hours: Int) -> Int { watt_hours * car.efficiency_percent / 100 }
+
+// One night that the car spends at a charger.
+pub data Stay { car: Car, arrive_kwh: Charge, need_kwh: Charge } where arrive_kwh <= car.battery_kwh
+
+// The fewest whole watt-hours at the wall that fill the battery.
+pub fn Stay.energy_to_fill(self) -> Energy {
+  claim result >= 0
+  claim @arrive_kwh.units + gain(@car, result.units) == @car.battery_kwh.units
+  claim every less in 0..result.units {
+    @arrive_kwh.units + gain(@car, less) < @car.battery_kwh.units
+  }
+
+  room = @car.battery_kwh - @arrive_kwh
+  Energy.units((room.units * 100).ceil_div(@car.efficiency_percent))
+}
+
+// The battery's charge once this much has come from the wall.
+pub fn Stay.charge_after(self, energy: Energy) -> Charge {
+  require 0 <= energy <= @energy_to_fill()
+  claim result.units == @arrive_kwh.units + gain(@car, energy.units)
+  claim @arrive_kwh <= result <= @car.battery_kwh
+
+  @arrive_kwh + Energy.units(energy.units * @car.efficiency_percent / 100)
+}

@@ -1,5 +1,6 @@
 // How one night would have gone with a charger, and what a study's nights add up to.
 import json { Json }
+import ./car { Charge }
 import ./charger { Charger, stops_at }
 import ./study { Settings }
 import ./units { Amps, Energy, Load, Need, Phase }
@@ -7,29 +8,43 @@ import ./units { Amps, Energy, Load, Need, Phase }
 // A night has a `gap` if any reading of any phase is missing, however much the car would have got.
 pub type Outcome = met | short | gap
 
-pub data Night is Json {
+pub fn Outcome.judge(missing_readings: Int, energy: Energy, need: Energy) -> Outcome {
+  if missing_readings > 0 { :gap } else if energy >= need { :met } else { :short }
+}
+
+pub data Battery {
+  arrive_kwh: Charge,
+  leave_kwh: Charge,
+  need_kwh: Charge,
+  full_after: Size?,  // how many of the night's intervals it took to fill
+}
+
+pub data Night {
   outcome: Outcome,
   energy_kwh: Energy,
   interruptions: Int,  // stops for lack of room, and not for lack of a reading
   missing_readings: Int,
+  battery: Battery? = none,  // if the study has a car
 }
 
+pub Night is Json { skip battery }
+
 // Whether the load was logged on all of the supply's phases.
-fn is_logged(load: Load, phases: Phase) -> Bool {
+pub fn is_logged(load: Load, phases: Phase) -> Bool {
   claim result == every phase in 0..phases { load[phase] is not none }
 
   load[..phases].all(amps => amps is not none)
 }
 
-const millijoules_per_watt_hour = 3_600_000
+pub const millijoules_per_watt_hour = 3_600_000
 
 // Exactly what these draws deliver: milliamps times volts times seconds, on each phase.
-spec fn millijoules(settings: Settings, charger: Charger, draws: [Amps]) -> Int {
+pub spec fn millijoules(settings: Settings, charger: Charger, draws: [Amps]) -> Int {
   draws.sum(amps => amps.units) * settings.volts * settings.interval_seconds * charger.phases.size
 }
 
 // The same in kWh, rounded down to a watt-hour.
-fn delivered(settings: Settings, charger: Charger, draws: [Amps]) -> Energy {
+pub fn delivered(settings: Settings, charger: Charger, draws: [Amps]) -> Energy {
   claim 0 <= millijoules(settings, charger, draws) - result.units * 3_600_000 < 3_600_000
 
   milliamps = draws.sum(amps => amps.units)
@@ -38,7 +53,7 @@ fn delivered(settings: Settings, charger: Charger, draws: [Amps]) -> Energy {
 }
 
 // The stops before interval `end` at which each of the charger's phases had a reading.
-spec fn logged_stops(charger: Charger, loads: [Load], draws: [Amps], end: Int) -> Int {
+pub spec fn logged_stops(charger: Charger, loads: [Load], draws: [Amps], end: Int) -> Int {
   range_list(0, end).count(at => {
     stops_at(draws, at)
       and loads.get(at) is some(load)
@@ -46,7 +61,7 @@ spec fn logged_stops(charger: Charger, loads: [Load], draws: [Amps], end: Int) -
   })
 }
 
-fn count_interruptions(charger: Charger, loads: [Load], draws: [Amps]) -> Int {
+pub fn count_interruptions(charger: Charger, loads: [Load], draws: [Amps]) -> Int {
   require draws.size == loads.size
   claim result == logged_stops(charger, loads, draws, draws.size)
 
@@ -83,15 +98,7 @@ pub fn replay_night(settings: Settings, charger: Charger, loads: [Load]) -> Nigh
   energy_kwh = delivered(settings, charger, draws)
   missing_readings = loads.count(load => not is_logged(load, settings.phases))
   interruptions = count_interruptions(charger, loads, draws)
-
-  outcome: Outcome = if missing_readings > 0 {
-    :gap
-  } else if energy_kwh >= settings.need_kwh {
-    :met
-  } else {
-    :short
-  }
-
+  outcome = Outcome.judge(missing_readings, energy_kwh, settings.need_kwh)
   Night { outcome, energy_kwh, interruptions, missing_readings }
 }
 
