@@ -1,4 +1,5 @@
 // How one night would have gone for the household's car, whose battery can fill.
+import time { Date }
 import ./car { Car, Stay, gain }
 import ./charger { Charger, fits, is_waiting }
 import ./night {
@@ -7,6 +8,16 @@ import ./night {
 }
 import ./study { Settings }
 import ./units { Amps, Energy, Load }
+
+// The car's stay on the night of `evening`. `last_night` is none on a study's first.
+pub fn next_stay(car: Car, evening: Date, last_night: Battery?) -> Stay {
+  arrive_kwh: Energy = match last_night {
+    some(battery) => max(battery.leave_kwh - battery.need_kwh, 0)
+    none => car.start_kwh
+  }
+
+  Stay { car, arrive_kwh, need_kwh: car.need_for(evening) }
+}
 
 // What the car would draw if it never filled. It ends at the first missing reading, since the
 // delays after that can't be known, and a guess could leave the battery fuller than it would have

@@ -533,6 +533,132 @@ test "a gap beside a change of the clocks still makes its night a gap" with scen
   })
 }
 
+// Three nights of an hour from a Thursday, with an 11 kW charger and this car. The house draws 2 A
+// on each phase on Friday and Saturday, and `thursday` on the first.
+fn car_study(installer: TestClient, car: Car, thursday: [Str]) -> Text {
+  path = new_study(installer, study.Settings {
+    ..home(),
+    first_day: samples.date("2026-12-03"),
+    last_day: samples.date("2026-12-06"),
+    leave: samples.clock("00:00"),
+    need_kwh: 5,
+  })
+
+  _ = new_charger(installer, path, Charger { ..wallbox(), phases: [3, 1, 2], max_amps: 16 })
+  for (evening, loads) in [("03", thursday), ("04", quiet_hour), ("05", quiet_hour)] {
+    expect installer.post("{path}/readings", batch("2026-12-{evening}T23:00:00Z", loads)).status()
+      == 204
+  }
+
+  set_car(installer, path, car)
+  path
+}
+
+const quiet_hour: [Str] = ["2,2,2", "2,2,2", "2,2,2", "2,2,2"]
+
+// How each night went for the first charger's battery.
+fn battery_log(installer: TestClient, path: Str) -> List<Text> {
+  listed = installer.get("{path}/nights")
+  List.filled_by(listed.int_at("nights.size"), at => {
+    [arrive, leave, need, outcome, full_at] = [
+      "arrive_kwh", "leave_kwh", "need_kwh", "outcome", "full_at",
+    ].map(field => listed.json_at("nights.{at}.chargers.0.{field}").replace("\"", ""))
+      else panic("there are five")
+    "{arrive} to {leave} for {need}: {outcome}, full at {full_at}"
+  })
+}
+
+test "a car's battery is followed from night to night, also after a restart" with scenarios {
+  with_server(() => {
+    ann = sign_up("ann")
+    path = car_study(ann, hatchback(), quiet_hour)
+    for _ in 0..2 {
+      expect battery_log(ann, path) == [
+        "10.000 to 21.040 for 8.000: met, full at null",
+        "13.040 to 24.080 for 30.000: short, full at null",
+        "0.000 to 11.040 for 4.000: met, full at null",
+      ]
+
+      kill()
+      start([])
+    }
+  })
+}
+
+test "a car stops charging when it's full" with scenarios {
+  with_server(() => {
+    ann = sign_up("ann")
+    nearly_full = CarFields { ..hatchback(), start_kwh: 36, efficiency_percent: 90 }
+    path = car_study(ann, nearly_full, ["2,2,2", "2,2,2", "2,24,2", "2,2,2"])
+    expect battery_log(ann, path) == [
+      "36.000 to 40.000 for 8.000: met, full at 2026-12-03T23:30:00+00:00",
+      "32.000 to 40.000 for 30.000: met, full at 2026-12-05T00:00:00+00:00",
+      "10.000 to 19.936 for 4.000: met, full at null",
+    ]
+
+    thursday = ann.get("{path}/nights/2026-12-03")
+    expect thursday.json_at("chargers.0.amps") == "[16.000,16.000,0.000,0.000]"
+    expect thursday.json_at("chargers.0.energy_kwh") == "4.445"
+    expect thursday.text_at("chargers.0.full_at") == "2026-12-03T23:30:00+00:00"
+    expect thursday.int_at("chargers.0.interruptions") == 0
+    expect ann.get("{path}/nights/2026-12-04").json_at("chargers.0.energy_kwh") == "8.889"
+  })
+}
+
+test "a gap leaves later nights short until its reading is posted" with scenarios {
+  with_server(() => {
+    ann = sign_up("ann")
+    half_full = CarFields { ..hatchback(), start_kwh: 20 }
+    path = car_study(ann, half_full, ["2,2,2", "2,null,2", "2,2,2", "2,2,2"])
+    expect ann.get("{path}/nights/2026-12-03").json_at("chargers.0.amps")
+      == "[16.000,0.000,0.000,0.000]"
+    expect battery_log(ann, path) == [
+      "20.000 to 22.760 for 8.000: gap, full at null",
+      "14.760 to 25.800 for 30.000: short, full at null",
+      "0.000 to 11.040 for 4.000: met, full at null",
+    ]
+
+    _ = ann.post("{path}/readings", batch("2026-12-03T23:15:00Z", ["null,2,null"]))
+    expect battery_log(ann, path) == [
+      "20.000 to 31.040 for 8.000: met, full at null",
+      "23.040 to 34.080 for 30.000: met, full at null",
+      "4.080 to 15.120 for 4.000: met, full at null",
+    ]
+  })
+}
+
+test "a night with no readings is a gap, even if the car arrives full" with scenarios {
+  with_server(() => {
+    ann = sign_up("ann")
+    path = car_study(ann, CarFields { ..hatchback(), start_kwh: 40 }, [])
+    expect battery_log(ann, path) == [
+      "40.000 to 40.000 for 8.000: gap, full at 2026-12-03T23:00:00+00:00",
+      "32.000 to 40.000 for 30.000: met, full at 2026-12-04T23:45:00+00:00",
+      "10.000 to 21.040 for 4.000: met, full at null",
+    ]
+
+    expect ann.get("{path}/nights/2026-12-03").json_at("chargers.0.energy_kwh") == "0.000"
+  })
+}
+
+test "a car's own phases and maximum limit its charger" with scenarios {
+  with_server(() => {
+    ann = sign_up("ann")
+    small = CarFields { ..hatchback(), phases: 1, max_amps: 10 }
+    path = car_study(ann, small, List.filled(4, "24,2,2"[..]))
+    thursday = ann.get("{path}/nights/2026-12-03")
+    expect thursday.json_at("chargers.0.amps") == "[10.000,10.000,10.000,10.000]"
+    expect thursday.json_at("chargers.0.energy_kwh") == "2.300"
+
+    set_car(ann, path, CarFields { ..small, max_amps: 5 })
+    expect battery_log(ann, path) == [
+      "10.000 to 10.000 for 8.000: met, full at null",
+      "2.000 to 2.000 for 30.000: short, full at null",
+      "0.000 to 0.000 for 4.000: short, full at null",
+    ]
+  })
+}
+
 test "a peak is found across midnight, on its own phase" with scenarios {
   with_server(() => {
     ann = sign_up("ann")

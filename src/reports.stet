@@ -8,8 +8,10 @@ import server/http { Request, Response, SignedIn }
 import server/verbs { Verbs }
 import ./access { Permit }
 import ./calendar { Calendar, NightSpan, Span }
+import ./car { Car, Charge }
+import ./car_night { car_draws, next_stay, replay_stay }
 import ./charger { Charger }
-import ./night { Night, Totals, add_up, replay_night }
+import ./night { Battery, Night, Totals, add_up, replay_night }
 import ./recording { saved_load }
 import ./state { database, State }
 import ./study { Candidate, Settings, Study }
@@ -29,6 +31,11 @@ pub fn add_routes(edit router: http.Router<Text>) {
 // One night's result for each candidate, in the order that they were added.
 data Replayed { date: Date, results: List<Night> }
 
+// A candidate's battery on the last of these nights.
+fn last_battery(nights: [Replayed], index: Int) -> Battery? {
+  (try nights.last()).results[index].battery
+}
+
 // Whether the store lacks a reading for any of the supply's phases, at any time in the span.
 spec fn has_gap(state: State, permit: Permit, phases: Phase, span: Span) -> Bool {
   any slot in span.start..span.end {
@@ -44,6 +51,7 @@ fn replay_study(
   state: State,
   permit: Permit,
   settings: Settings,
+  car: Car?,
   past: [NightSpan],
 ) -> List<Replayed> {
   claim result.size == past.size
@@ -54,8 +62,14 @@ fn replay_study(
   // Each charger is replayed beside just what the store holds for the night.
   claim every at, replayed in result {
     every index, candidate in permit.study.candidates {
-      replayed.results[index]
-        == replay_night(settings, candidate.charger, saved_loads(state, permit, past[at].span))
+      loads = saved_loads(state, permit, past[at].span)
+      replayed.results[index] == match car {
+        some(driven) => {
+          stay = next_stay(driven, past[at].date, last_battery(result[..at], index))
+          replay_stay(settings, candidate.charger, stay, loads)
+        }
+        none => replay_night(settings, candidate.charger, loads)
+      }
     }
   }
 
@@ -65,8 +79,8 @@ fn replay_study(
     }
   }
 
-  candidates = permit.study.candidates
-  past.map((NightSpan { date, span }) => {
+  var nights = List<Replayed>()
+  for NightSpan { date, span } in past {
     loads = recording.loads(state, permit, span)
     prove loads == saved_loads(state, permit, span)
 
@@ -74,9 +88,21 @@ fn replay_study(
       any phase in 0..settings.phases { load[phase] is none }
     }
 
-    results = candidates.map(candidate => replay_night(settings, candidate.charger, loads))
-    Replayed { date, results }
-  })
+    var results = List<Night>()
+    for index, candidate in permit.study.candidates {
+      results.push(match car {
+        some(driven) => {
+          stay = next_stay(driven, date, last_battery(nights, index))
+          replay_stay(settings, candidate.charger, stay, loads)
+        }
+        none => replay_night(settings, candidate.charger, loads)
+      })
+    }
+
+    nights.push(Replayed { date, results })
+  }
+
+  nights
 }
 
 // Each candidate's totals, in the order that they were added.
@@ -103,7 +129,7 @@ fn study_totals(
       and totals.nights_met + totals.nights_short == past.size - gaps
   }
 
-  nights = replay_study(state, permit, settings, past)
+  nights = replay_study(state, permit, settings, none, past)
   List.filled_by(permit.study.candidates.size, index => {
     results = nights.map(replayed => replayed.results[index])
     prove every at, night in results {
@@ -166,11 +192,30 @@ fn summarize(caller: SignedIn<Text>, request: Request, id: Str, what_if: WhatIf)
   })
 }
 
-// `amps` is only sent for a single night.
-data ChargerNight is Json { id: Text, name: Text, night: Flat<Night>, amps: List<Amps>? = none }
+// `amps` is only sent for a single night, and the battery's fields only if the study has a car.
+data ChargerNight is Json {
+  id: Text,
+  name: Text,
+  night: Flat<Night>,
+  arrive_kwh: Charge?,
+  leave_kwh: Charge?,
+  need_kwh: Charge?,
+  full_at: Text??,  // null if the battery didn't fill
+  amps: List<Amps>? = none,
+}
 
-fn charger_night(candidate: Candidate, result: Night) -> ChargerNight {
-  ChargerNight { id: candidate.id, name: candidate.charger.name, night: Flat(result) }
+fn charger_night(candidate: Candidate, result: Night, days: Calendar, span: Span) -> ChargerNight {
+  ChargerNight {
+    id: candidate.id,
+    name: candidate.charger.name,
+    night: Flat(result),
+    arrive_kwh: result.battery?.arrive_kwh,
+    leave_kwh: result.battery?.leave_kwh,
+    need_kwh: result.battery?.need_kwh,
+    full_at: result.battery.map(battery => {
+      battery.full_after.map(intervals => days.show(span.start + intervals))
+    }),
+  }
 }
 
 data NightRow is Json { date: Date, chargers: List<ChargerNight> }
@@ -180,15 +225,18 @@ fn list_nights(caller: SignedIn<Text>, request: Request, id: Str) -> Nights {
   now = Clock.now()
   database.read(request, state => {
     permit = access.permit(state, caller, id)
-    nights = replay_study(state, permit, permit.study.settings, past_nights(permit, now))
-      .map(replayed => {
-        var chargers = List<ChargerNight>()
-        for index, candidate in permit.study.candidates {
-          chargers.push(charger_night(candidate, replayed.results[index]))
-        }
+    Study { settings, candidates, car } = permit.study
+    days = Calendar(settings)
+    past = days.past_nights(now)
+    var nights = List<NightRow>()
+    for at, replayed in replay_study(state, permit, settings, car, past) {
+      var chargers = List<ChargerNight>()
+      for index, candidate in candidates {
+        chargers.push(charger_night(candidate, replayed.results[index], days, past[at].span))
+      }
 
-        NightRow { date: replayed.date, chargers }
-      })
+      nights.push(NightRow { date: replayed.date, chargers })
+    }
 
     Nights { nights }
   })
@@ -207,15 +255,31 @@ fn show_night(caller: SignedIn<Text>, request: Request, id: Str, date: Date) -> 
   now = Clock.now()
   database.read(request, state => {
     permit = access.permit(state, caller, id)
-    Study { settings, candidates, .. } = permit.study
+    Study { settings, candidates, car } = permit.study
     days = Calendar(settings)
     nights = days.past_nights(now)
-    span = error.found(nights.first_where(past => past.date == date)).span
+    at = error.found(nights.find_where(past => past.date == date))
+    span = nights[at].span
+
+    // Only a battery depends on the earlier nights, which can take seconds to replay.
+    earlier = replay_study(state, permit, settings, car, nights[..if car is none { 0 } else { at }])
     loads = recording.loads(state, permit, span)
-    chargers = candidates.map(candidate => ChargerNight {
-      ..charger_night(candidate, replay_night(settings, candidate.charger, loads)),
-      amps: candidate.charger.replay(settings.limit_amps, settings.interval_seconds, loads),
-    })
+    var chargers = List<ChargerNight>()
+    for index, candidate in candidates {
+      charger = candidate.charger
+      (result, amps) = match car {
+        some(driven) => {
+          stay = next_stay(driven, date, last_battery(earlier, index))
+          (replay_stay(settings, charger, stay, loads), car_draws(settings, charger, stay, loads))
+        }
+        none => (
+          replay_night(settings, charger, loads),
+          charger.replay(settings.limit_amps, settings.interval_seconds, loads),
+        )
+      }
+
+      chargers.push(ChargerNight { ..charger_night(candidate, result, days, span), amps })
+    }
 
     // This can be megabytes, so it's encoded here, where other requests get their turns.
     http.json_of(200, NightInFull {
