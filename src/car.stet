@@ -32,6 +32,14 @@ pub fn CarFields.need_for(self, evening: Date) -> Charge {
   @driving_kwh[evening.weekday() % 7]  // Weekdays count from 1, and the list from 0.
 }
 
+// The same car, if it were driven this much on every day of the week.
+pub fn driven_daily(car: Car, amount: Charge) -> Car {
+  claim every day in result.driving_kwh { day == amount }
+  claim result == CarFields { ..car, driving_kwh: result.driving_kwh }
+
+  CarFields { ..car, driving_kwh: List.filled(7, amount) }
+}
+
 // The charger on just the phases that this car uses.
 pub fn CarFields.connected_to(self, charger: Charger) -> Charger {
   claim result.phases == charger.phases[..min(@phases, charger.phases.size)]

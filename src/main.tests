@@ -579,6 +579,13 @@ test "a car's battery is followed from night to night, also after a restart" wit
         "0.000 to 11.040 for 4.000: met, full at null",
       ]
 
+      compared = ann.get("{path}/comparison")
+      expect compared.json_at("chargers.0.energy_kwh") == "33.120"
+      expect compared.int_at("chargers.0.nights_full") == 0
+      expect compared.json_at("chargers.0.shortfall_kwh") == "5.920"
+      expect ann.get("{path}/summary").text_at("chargers.0.verdict")
+        == "You would have had enough for the next day's driving on 2 of 3 nights."
+
       kill()
       start([])
     }
@@ -602,6 +609,7 @@ test "a car stops charging when it's full" with scenarios {
     expect thursday.text_at("chargers.0.full_at") == "2026-12-03T23:30:00+00:00"
     expect thursday.int_at("chargers.0.interruptions") == 0
     expect ann.get("{path}/nights/2026-12-04").json_at("chargers.0.energy_kwh") == "8.889"
+    expect ann.get("{path}/comparison").int_at("chargers.0.nights_full") == 2
   })
 }
 
@@ -638,6 +646,9 @@ test "a night with no readings is a gap, even if the car arrives full" with scen
     ]
 
     expect ann.get("{path}/nights/2026-12-03").json_at("chargers.0.energy_kwh") == "0.000"
+    compared = ann.get("{path}/comparison")
+    expect compared.int_at("chargers.0.nights_met") == 2
+    expect compared.int_at("chargers.0.nights_full") == 1
   })
 }
 
@@ -656,6 +667,64 @@ test "a car's own phases and maximum limit its charger" with scenarios {
       "2.000 to 2.000 for 30.000: short, full at null",
       "0.000 to 0.000 for 4.000: short, full at null",
     ]
+
+    compared = ann.get("{path}/comparison")
+    expect compared.json_at("chargers.0.energy_kwh") == "0.000"
+    expect compared.json_at("chargers.0.shortfall_kwh") == "32.000"
+  })
+}
+
+test "a homeowner can try another day's driving, and sees none of the car's figures"
+    with scenarios {
+  with_server(() => {
+    ann = sign_up("ann")
+    path = car_study(ann, hatchback(), quiet_hour)
+    homeowner = key_for(ann, path, "homeowner")
+    asked = homeowner.get("{path}/summary?need_kwh=20")
+    expect asked.json_at("need_kwh") == "20.000"
+    expect asked.text_at("chargers.0.verdict") == "You would have had your 20 kWh on 1 of 3 nights."
+    expect ann.get("{path}/car").body == json.encode(hatchback())
+
+    expect homeowner.get("{path}/summary").body
+      == `{"name":"12 Elm Road","need_kwh":null,"chargers":[{"name":"Wallbox","nights_met":2,"nights":3,`
+        + `"verdict":"You would have had enough for the next day's driving on 2 of 3 nights."}]}`
+  })
+}
+
+test "once the car is removed, no report has its fields" with scenarios {
+  with_server(() => {
+    ann = sign_up("ann")
+    path = car_study(ann, hatchback(), quiet_hour)
+    expect ann.delete("{path}/car").status() == 204 and ann.get("{path}/car").status() == 404
+    listed = ann.get("{path}/nights")
+    for at in 0..3 {
+      expect listed.text_at("nights.{at}.chargers.0.outcome") == "met"
+      expect listed.json_at("nights.{at}.chargers.0.energy_kwh") == "11.040"
+    }
+
+    expect ann.get("{path}/summary").json_at("need_kwh") == "5.000"
+    for report in ["nights", "nights/2026-12-04", "comparison"] {
+      reply = ann.get("{path}/{report}")
+      for field in [
+        "battery", "arrive_kwh", "leave_kwh", "need_kwh", "full_at", "nights_full", "shortfall_kwh",
+      ] {
+        expect reply.status() == 200 and not reply.body.contains(field)
+      }
+    }
+  })
+}
+
+test "a car's totals are sent before any night is over" with scenarios {
+  with_server(() => {
+    ann = sign_up("ann")
+    path = new_study(ann)
+    _ = ann.patch(path, `{"first_day":"2027-03-01","last_day":"2027-03-09"}`)
+    _ = new_charger(ann, path)
+    set_car(ann, path)
+    compared = ann.get("{path}/comparison")
+    expect compared.int_at("chargers.0.nights") == 0
+      and compared.int_at("chargers.0.nights_full") == 0
+    expect compared.json_at("chargers.0.shortfall_kwh") == "0.000"
   })
 }
 

@@ -112,9 +112,24 @@ pub data Totals {
   energy_kwh: Energy,
   worst_night_kwh: Energy?,
   interruptions: Int,
+  nights_full: Int = 0,
+  shortfall_kwh: Energy = 0,
 }
 
-pub Totals is Json { writes_null = true }
+// A comparison only sends the last two if its study has a car.
+pub Totals is Json {
+  writes_null = true
+  skip nights_full
+  skip shortfall_kwh
+}
+
+fn Night.shortfall(self) -> Energy {
+  if @outcome is :short and @battery is some(battery) {
+    battery.need_kwh - battery.leave_kwh
+  } else {
+    0
+  }
+}
 
 pub fn add_up(nights: [Night]) -> Totals {
   claim result.nights == nights.size
@@ -128,6 +143,15 @@ pub fn add_up(nights: [Night]) -> Totals {
     == nights.sum(night => if night.outcome is :gap { 0 } else { night.energy_kwh.units })
   claim result.interruptions
     == nights.sum(night => if night.outcome is :gap { 0 } else { night.interruptions })
+
+  claim result.nights_full == nights.count(night => {
+    night.outcome is not :gap and night.battery is some(battery) and battery.full_after is not none
+  })
+
+  claim result.shortfall_kwh.units == nights.sum(night => match (night.outcome, night.battery) {
+    (:short, some(battery)) => battery.need_kwh.units - battery.leave_kwh.units
+    else => 0
+  })
 
   // The worst night is one without a gap, and no such night was worse.
   claim if result.worst_night_kwh is some(worst) {
@@ -147,15 +171,21 @@ pub fn add_up(nights: [Night]) -> Totals {
     energy_kwh: logged.sum(night => night.energy_kwh),
     worst_night_kwh: logged.map(night => night.energy_kwh).min(),
     interruptions: logged.sum(night => night.interruptions),
+    nights_full: logged.count(night => night.battery?.full_after is not none),
+    shortfall_kwh: nights.sum(night => night.shortfall()),
   }
 }
 
-// For a homeowner, who shouldn't mistake a faulty logger for a weak supply.
-pub fn Totals.in_words(self, need: Need) -> Text {
+// For a homeowner, who shouldn't mistake a faulty logger for a weak supply. `need` is none if each
+// night had its own, from the car's driving.
+pub fn Totals.in_words(self, need: Need?) -> Text {
   if @nights == 0 { return "No night of the study is over yet." }
-  kwh = need.text().without_trailing_zeros()
-  met =
-    "You would have had your {kwh} kWh on {@nights_met} of {@nights.with_noun("night", "nights")}."
+  wanted = match need {
+    some(kwh) => "your {kwh.text().without_trailing_zeros()} kWh"
+    none => "enough for the next day's driving"
+  }
+
+  met = "You would have had {wanted} on {@nights_met} of {@nights.with_noun("night", "nights")}."
   if @nights_with_gaps == 0 { return met }
   "{met} We can't tell about {@nights_with_gaps.with_noun("night", "nights")} with gaps in the log."
 }

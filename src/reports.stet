@@ -8,14 +8,14 @@ import server/http { Request, Response, SignedIn }
 import server/verbs { Verbs }
 import ./access { Permit }
 import ./calendar { Calendar, NightSpan, Span }
-import ./car { Car, Charge }
+import ./car { Car, Charge, driven_daily }
 import ./car_night { car_draws, next_stay, replay_stay }
 import ./charger { Charger }
 import ./night { Battery, Night, Totals, add_up, replay_night }
 import ./recording { saved_load }
 import ./state { database, State }
 import ./study { Candidate, Settings, Study }
-import ./units { Amps, Load, Need, Phase }
+import ./units { Amps, Energy, Load, Need, Phase }
 
 pub fn add_routes(edit router: http.Router<Text>) {
   router.with(http.Options { slow: :finish }, group => {
@@ -47,6 +47,52 @@ spec fn saved_loads(state: State, permit: Permit, span: Span) -> [Load] {
   range_list(span.start, span.end).map(slot => saved_load(state, permit, slot))
 }
 
+// Whether each charger was replayed beside just what the store holds for each night, and any car
+// came to it from that same charger's night before.
+spec fn are_replays(
+  state: State,
+  permit: Permit,
+  settings: Settings,
+  car: Car?,
+  past: [NightSpan],
+  nights: [Replayed],
+) -> Bool {
+  nights.size <= past.size
+    and (every at, replayed in nights {
+      replayed.date == past[at].date and replayed.results.size == permit.study.candidates.size
+    })
+    and every at, replayed in nights {
+      every index, candidate in permit.study.candidates {
+        last_night: Battery? = if at == 0 { none } else { nights[at - 1].results[index].battery }
+        loads = saved_loads(state, permit, past[at].span)
+        is_replay(
+          settings,
+          candidate.charger,
+          car,
+          past[at].date,
+          last_night,
+          loads,
+          replayed.results[index],
+        )
+      }
+    }
+}
+
+spec fn is_replay(
+  settings: Settings,
+  charger: Charger,
+  car: Car?,
+  date: Date,
+  last_night: Battery?,
+  loads: [Load],
+  night: Night,
+) -> Bool {
+  night == match car {
+    some(driven) => replay_stay(settings, charger, next_stay(driven, date, last_night), loads)
+    none => replay_night(settings, charger, loads)
+  }
+}
+
 fn replay_study(
   state: State,
   permit: Permit,
@@ -55,24 +101,7 @@ fn replay_study(
   past: [NightSpan],
 ) -> List<Replayed> {
   claim result.size == past.size
-  claim every at, replayed in result {
-    replayed.date == past[at].date and replayed.results.size == permit.study.candidates.size
-  }
-
-  // Each charger is replayed beside just what the store holds for the night.
-  claim every at, replayed in result {
-    every index, candidate in permit.study.candidates {
-      loads = saved_loads(state, permit, past[at].span)
-      replayed.results[index] == match car {
-        some(driven) => {
-          stay = next_stay(driven, past[at].date, last_battery(result[..at], index))
-          replay_stay(settings, candidate.charger, stay, loads)
-        }
-        none => replay_night(settings, candidate.charger, loads)
-      }
-    }
-  }
-
+  claim are_replays(state, permit, settings, car, past, result)
   claim every at, replayed in result {
     every night in replayed.results {
       (night.outcome is :gap) == has_gap(state, permit, settings.phases, past[at].span)
@@ -110,16 +139,19 @@ fn study_totals(
   state: State,
   permit: Permit,
   settings: Settings,
+  car: Car?,
   past: [NightSpan],
 ) -> List<Totals> {
   spec gaps = past.count(night => has_gap(state, permit, settings.phases, night.span))
   claim result.size == permit.study.candidates.size
 
   // Each candidate's totals are those of its own replays.
-  claim every index, candidate in permit.study.candidates {
-    result[index] == add_up(past.map(night => {
-      replay_night(settings, candidate.charger, saved_loads(state, permit, night.span))
-    }))
+  claim any replays: List<Replayed> {
+    replays.size == past.size
+      and are_replays(state, permit, settings, car, past, replays)
+      and every index, totals in result {
+        totals == add_up(replays.map(night => night.results[index]))
+      }
   }
 
   // No night is left out, and none with a gap in the store is counted as met, or as short.
@@ -129,7 +161,7 @@ fn study_totals(
       and totals.nights_met + totals.nights_short == past.size - gaps
   }
 
-  nights = replay_study(state, permit, settings, none, past)
+  nights = replay_study(state, permit, settings, car, past)
   List.filled_by(permit.study.candidates.size, index => {
     results = nights.map(replayed => replayed.results[index])
     prove every at, night in results {
@@ -144,20 +176,30 @@ fn past_nights(permit: Permit, now: Moment) -> List<NightSpan> {
   Calendar(permit.study.settings).past_nights(now)
 }
 
-data Compared is Json { id: Text, charger: Flat<Charger>, totals: Flat<Totals> }
+data Compared is Json {
+  id: Text,
+  charger: Flat<Charger>,
+  totals: Flat<Totals>,
+  nights_full: Int?,
+  shortfall_kwh: Energy?,
+}
+
 data Comparison is Json { chargers: List<Compared> }
 
 fn compare(caller: SignedIn<Text>, request: Request, id: Str) -> Comparison {
   now = Clock.now()
   database.read(request, state => {
     permit = access.permit(state, caller, id)
-    totals = study_totals(state, permit, permit.study.settings, past_nights(permit, now))
+    Study { settings, car, .. } = permit.study
+    totals = study_totals(state, permit, settings, car, past_nights(permit, now))
     var chargers = List<Compared>()
     for index, candidate in permit.study.candidates {
       chargers.push(Compared {
         id: candidate.id,
         charger: Flat(candidate.charger),
         totals: Flat(totals[index]),
+        nights_full: car.map(_ => totals[index].nights_full),
+        shortfall_kwh: car.map(_ => totals[index].shortfall_kwh),
       })
     }
 
@@ -169,15 +211,23 @@ fn compare(caller: SignedIn<Text>, request: Request, id: Str) -> Comparison {
 data WhatIf is http.Query { need_kwh: Need? }
 
 data Verdict is Json { name: Text, nights_met: Int, nights: Int, verdict: Text }
-data Summary is Json { name: Text, need_kwh: Need, chargers: List<Verdict> }
+
+// It has none of the car's figures, which only the installer may see.
+data Summary { name: Text, need_kwh: Need?, chargers: List<Verdict> }
+Summary is Json { writes_null = true }
 
 fn summarize(caller: SignedIn<Text>, request: Request, id: Str, what_if: WhatIf) -> Summary {
   (now, members) = (Clock.now(), database.members())
   database.read(request, state => {
     permit = access.permit_with_key(state, members, caller, id, :homeowner)
-    need_kwh = what_if.need_kwh else permit.study.settings.need_kwh
-    settings = Settings { ..permit.study.settings, need_kwh }
-    totals = study_totals(state, permit, settings, past_nights(permit, now))
+    var settings = copy permit.study.settings, car = permit.study.car
+    if what_if.need_kwh is some(asked) {
+      settings.need_kwh = asked
+      car = car.map(saved => driven_daily(saved, asked))
+    }
+
+    need_kwh: Need? = if car is none { settings.need_kwh } else { what_if.need_kwh }
+    totals = study_totals(state, permit, settings, car, past_nights(permit, now))
     var chargers = List<Verdict>()
     for index, candidate in permit.study.candidates {
       chargers.push(Verdict {
