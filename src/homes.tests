@@ -32,6 +32,9 @@ pub fn Place.date(self, number: Int) -> Text {
   "{time.date(Moment.from_seconds(@midnight(number)))}"
 }
 
+// 1970 began on a Thursday.
+pub fn Place.days_since_monday(self, number: Int) -> Int { (@midnight(number) / day + 3) % 7 }
+
 fn Place.change(self) -> Int { @midnight(2) + (@change_at - @offset_before) * 60 }
 
 fn Place.offset_at(self, at: Int) -> Int {
@@ -72,6 +75,15 @@ pub data Box is Json {
   min_amps: Thousandths,
   max_amps: Thousandths,
   restart_delay_seconds: Int,
+}
+
+pub data Vehicle is Json {
+  battery_kwh: Thousandths,
+  start_kwh: Thousandths,
+  efficiency_percent: Int,
+  phases: Int,
+  max_amps: Thousandths,
+  driving_kwh: List<Thousandths>,
 }
 
 pub data Reading is Json { at: Moment, amps: List<Thousandths?> }
@@ -143,6 +155,22 @@ fn Home.random_box(self, edit rng: Rng, name: Str) -> Box {
     min_amps: Thousandths.units(least),
     max_amps: Thousandths.units(least + one_of(edit rng, [0, 10_001, 26_000])),
     restart_delay_seconds: @interval * rng.below(4) + rng.below(2),
+  }
+}
+
+// Its battery often fills partway through a night, and its maximum is often within a milliamp of a
+// charger's minimum.
+pub fn Home.random_vehicle(self, seed: u64) -> Vehicle {
+  var rng = random.new(seed)
+  size = rng.between(1, (@hours.leave - @hours.plug_in) * 100)
+  near_minimum = @boxes[rng.below(@boxes.size)].min_amps.units + rng.between(-1, 1)
+  Vehicle {
+    battery_kwh: Thousandths.units(size),
+    start_kwh: Thousandths.units(one_of(edit rng, [0, size / 3, size - 1, size])),
+    efficiency_percent: rng.between(50, 100),
+    phases: rng.between(1, 3),
+    max_amps: Thousandths.units(one_of(edit rng, [max(near_minimum, 1), 16_000, 50_000])),
+    driving_kwh: List.filled_by(7, _ => Thousandths.units(size * rng.below(10) / 8)),
   }
 }
 

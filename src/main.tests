@@ -893,14 +893,30 @@ test "whatever fails, acknowledged readings are kept, and sending them again doe
 
 data PlainBatch is json.Json { readings: List<homes.Reading> }
 
-fn expect_model_nights(installer: TestClient, path: Str, house: Home, posted: model.Posted) {
+fn expect_model_nights(
+  installer: TestClient,
+  path: Str,
+  house: Home,
+  car: homes.Vehicle?,
+  posted: model.Posted,
+) {
   listed = installer.get("{path}/nights")
   expect listed.int_at("nights.size") == homes.night_count
-  var totals = house.boxes.map(box => model.Totals { name: box.name })
+  var totals = house.boxes.map(box => match car {
+    some(_) => model.Totals { name: box.name, nights_full: 0, shortfall_kwh: 0 }
+    none => model.Totals { name: box.name }
+  })
+
+  var batteries = house.boxes.filter_map(_ => car?.start_kwh)
   for number in 0..homes.night_count {
     (plug_in, leave) = house.night(number)
     loads = posted.between(plug_in, leave)
-    expected = house.boxes.map(box => model.charge(house, box, loads))
+    expected = List.filled_by(house.boxes.size, index => {
+      box = house.boxes[index]
+      driven = car else return model.charge(house, box, loads)
+      model.charge_and_drive(house, box, driven, number, loads, edit batteries[index])
+    })
+
     for index, night in expected { totals[index].add(night) }
 
     shown = installer.get("{path}/nights/{house.place.date(number)}")
@@ -940,8 +956,9 @@ fn expect_model_peaks(installer: TestClient, path: Str, house: Home, posted: mod
   }
 }
 
-// Follows a home's readings from the logger's requests, through the store, to every report.
-fn compare_with_model(house: Home) {
+// Follows a home's readings from the logger's requests, through the store, to every report, first
+// without a car and then with this one.
+fn compare_with_model(house: Home, car: homes.Vehicle) {
   with_server(() => {
     ann = sign_up("ann")
     path = "/studies/{ann.post("/studies", house.settings()).text_at("id")}"
@@ -955,8 +972,11 @@ fn compare_with_model(house: Home) {
     }
 
     posted = model.Posted(house)
-    expect_model_nights(ann, path, house, posted)
+    expect_model_nights(ann, path, house, none, posted)
     expect_model_peaks(ann, path, house, posted)
+
+    expect ann.put("{path}/car", json.encode(car)).status() == 200
+    expect_model_nights(ann, path, house, car, posted)
   })
 }
 
@@ -964,7 +984,8 @@ fn compare_with_model(house: Home) {
 test "the reports agree with a plain model, for each kind of home" with scenarios {
   (place, hours, phases) = (each(homes.Place.all), each(homes.Hours.all), each(1..=3))
   seed = u64(Int(place) * 100 + Int(hours) * 10 + phases)
-  compare_with_model(Home.random(place, hours, phases, seed))
+  house = Home.random(place, hours, phases, seed)
+  compare_with_model(house, house.random_vehicle(seed))
 }
 
 test "the reports agree with a plain model" (
@@ -973,7 +994,8 @@ test "the reports agree with a plain model" (
   phases: units.Phase,
   seed: u64,
 ) with scenarios {
-  compare_with_model(Home.random(place, hours, phases, seed))
+  house = Home.random(place, hours, phases, seed)
+  compare_with_model(house, house.random_vehicle(seed))
 }
 
 test "an old session needs the password to delete the account, and other installers stay"

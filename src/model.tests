@@ -2,7 +2,7 @@
 // nothing of the program's, and knows nothing of slots, blocks or the time zone database. Times are
 // seconds since 1970.
 import json { Json }
-import ./homes { Box, Home, Thousandths }
+import ./homes { Box, Home, Thousandths, Vehicle }
 
 // The highest that was posted for each phase, by the time that its interval begins.
 pub data Posted { by_time: Map<Int, List<Thousandths?>>, phases: Int, interval: Int }
@@ -37,6 +37,10 @@ pub data Night is Json {
   interruptions: Int,
   missing_readings: Int,
   amps: List<Thousandths> = [],
+  arrive_kwh: Thousandths? = none,
+  leave_kwh: Thousandths? = none,
+  need_kwh: Thousandths? = none,
+  full_at: Text?? = none,
 }
 
 // Tries every current at which the charger or a phase would be at its limit.
@@ -80,6 +84,68 @@ pub fn charge(home: Home, box: Box, loads: [List<Thousandths?>]) -> Night {
   }
 }
 
+// Night `number` for a car. It meters one watt-hour at a time, and then takes the next day's
+// driving off the battery.
+pub fn charge_and_drive(
+  home: Home,
+  box: Box,
+  car: Vehicle,
+  number: Int,
+  loads: [List<Thousandths?>],
+  edit battery: Thousandths,
+) -> Night {
+  var used = Box { ..box, max_amps: min(box.max_amps, car.max_amps) }
+  while used.phases.size > car.phases { _ = used.phases.pop() }
+
+  arrive_kwh = battery
+  var now = home.night(number).0
+  var full_at: Int? = if battery == car.battery_kwh { now } else { none }
+  var draws = List<Thousandths>(), millijoules = 0, watt_hours = 0
+  var interruptions = 0, missing_readings = 0, was_on = false, seconds_to_wait = 0
+  for load in loads {
+    if load.has(none) { missing_readings += 1 }
+    has_ended = missing_readings > 0 or full_at is not none
+    amps: Thousandths = if has_ended or seconds_to_wait > 0 {
+      0
+    } else {
+      highest_current(used, home.limit, load)
+    }
+
+    if was_on and amps == 0 and not has_ended {
+      seconds_to_wait = box.restart_delay_seconds
+      interruptions += 1
+    }
+
+    now += home.interval
+    seconds_to_wait -= home.interval
+    was_on = amps > 0
+    draws.push(amps)
+    for _ in used.phases { millijoules += amps.units * home.volts * home.interval }
+    while millijoules >= 3_600_000 and full_at is none {
+      millijoules -= 3_600_000
+      watt_hours += 1
+      battery = arrive_kwh + Thousandths.units(watt_hours * car.efficiency_percent / 100)
+      if battery == car.battery_kwh { full_at = now }
+    }
+  }
+
+  (leave_kwh, need_kwh) = (battery, car.driving_kwh[home.place.days_since_monday(number + 1)])
+  is_enough = leave_kwh >= need_kwh
+  battery = if is_enough { leave_kwh - need_kwh } else { 0 }
+  Night {
+    name: box.name,
+    outcome: if missing_readings > 0 { "gap" } else if is_enough { "met" } else { "short" },
+    energy_kwh: Thousandths.units(watt_hours),
+    interruptions,
+    missing_readings,
+    amps: draws,
+    arrive_kwh,
+    leave_kwh,
+    need_kwh,
+    full_at: some(full_at.map(at => home.place.show(at))),
+  }
+}
+
 pub data Totals is Json {
   name: Text,
   nights: Int = 0,
@@ -89,6 +155,8 @@ pub data Totals is Json {
   energy_kwh: Thousandths = 0,
   worst_night_kwh: Thousandths? = none,
   interruptions: Int = 0,
+  nights_full: Int? = none,
+  shortfall_kwh: Thousandths? = none,
 }
 
 pub fn Totals.add(edit self, night: Night) {
@@ -102,6 +170,10 @@ pub fn Totals.add(edit self, night: Night) {
   @energy_kwh += night.energy_kwh
   @worst_night_kwh = min(@worst_night_kwh else night.energy_kwh, night.energy_kwh)
   @interruptions += night.interruptions
+  if night.full_at is some(some(_)) { @nights_full = @nights_full.map(count => count + 1) }
+  if night.need_kwh is some(need) and night.leave_kwh is some(leave) and leave < need {
+    @shortfall_kwh = @shortfall_kwh.map(total => total + need - leave)
+  }
 }
 
 pub data Peak is Json {
