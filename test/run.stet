@@ -1,5 +1,6 @@
 // Runs the largest study through the built server: 46 days of three phases at a reading a second,
-// with 20 chargers and nights of almost 24 hours. It logs how long each step takes.
+// with 20 chargers and nights of almost 24 hours, without a car and then with one. It logs
+// how long each step takes.
 import exec
 import json { Json }
 import unix
@@ -15,6 +16,12 @@ const home: Str = `
 const wallbox: Str = `
   {"name": "11 kW", "phases": [1, 2, 3], "min_amps": 6, "max_amps": 16,
   "restart_delay_seconds": 300}
+  `
+
+// It gains 1.098 kWh a day and never fills, so every night is replayed to its end.
+const van: Str = `
+  {"battery_kwh": 1000, "start_kwh": 0, "efficiency_percent": 50, "phases": 3, "max_amps": 16,
+  "driving_kwh": [130, 130, 130, 130, 130, 130, 130]}
   `
 
 const first_second = 1_735_689_600
@@ -78,6 +85,12 @@ fn main() {
   // That's 16 A on three phases for all but 901 seconds of a day.
   check_report(api, "/studies/{id}/nights/2025-02-14", `"energy_kwh":262.196`)
   check_report(api, "/studies/{id}/summary", "on 45 of 45 nights")
+
+  _ = api.request("/studies/{id}/car", web.Request { method: "PUT", body: :json(van) })
+  check_report(api, "/studies/{id}/comparison", `"nights_full":0`)
+  check_report(api, "/studies/{id}/nights", `"arrive_kwh":48.312,"leave_kwh":179.410`)
+  check_report(api, "/studies/{id}/nights/2025-02-14", `"arrive_kwh":48.312,"leave_kwh":179.410`)
+  check_report(api, "/studies/{id}/summary", "driving on 45 of 45 nights")
   timed("deleting", () => {
     _ = api.request("/studies/{id}", web.Request { method: "DELETE" })
   })
