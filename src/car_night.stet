@@ -7,10 +7,18 @@ import ./night {
   millijoules_per_watt_hour,
 }
 import ./study { Settings }
-import ./units { Amps, Energy, Load }
+import ./units { Amps, Current, Energy, Load }
 
 // The car's stay on the night of `evening`. `last_night` is none on a study's first.
 pub fn next_stay(car: Car, evening: Date, last_night: Battery?) -> Stay {
+  claim result.car == car and result.need_kwh == car.need_for(evening)
+  claim if last_night is none { result.arrive_kwh == car.start_kwh }
+
+  // Between nights, the battery loses just what was driven, or all that it had.
+  claim if last_night is some(before) {
+    before.leave_kwh - result.arrive_kwh == min(before.need_kwh, before.leave_kwh)
+  }
+
   arrive_kwh: Energy = match last_night {
     some(battery) => max(battery.leave_kwh - battery.need_kwh, 0)
     none => car.start_kwh
@@ -19,10 +27,61 @@ pub fn next_stay(car: Car, evening: Date, last_night: Battery?) -> Stay {
   Stay { car, arrive_kwh, need_kwh: car.need_for(evening) }
 }
 
+// Whether the car may charge at `amps`. Each phase that it uses has to have the room by itself.
+pub spec fn fits_car(charger: Charger, car: Car, limit: Amps, load: Load, amps: Current) -> Bool {
+  charger.min_amps <= amps <= charger.max_amps
+    and amps <= car.max_amps
+    and every place, phase in charger.phases {
+      place >= car.phases or (load[phase - 1] is some(house) and house + amps <= limit)
+    }
+}
+
+// Whether the charger is off until each restart delay is over, and otherwise draws all that fits.
+spec fn takes_what_fits(
+  settings: Settings,
+  charger: Charger,
+  car: Car,
+  loads: [Load],
+  draws: [Amps],
+) -> Bool {
+  draws.size <= loads.size and every at, drawn in draws {
+    (drawn == 0 or fits_car(charger, car, settings.limit_amps, loads[at], drawn))
+      and if is_waiting(charger, settings.interval_seconds, draws, at) {
+        drawn == 0
+      } else {
+        every amps: Current {
+          if fits_car(charger, car, settings.limit_amps, loads[at], amps) { amps <= drawn }
+        }
+      }
+  }
+}
+
+pub spec fn lacks_reading(settings: Settings, load: Load) -> Bool {
+  any phase in 0..settings.phases { load[phase] is none }
+}
+
+// The whole watt-hours that these draws deliver, on the phases that the car uses.
+spec fn watt_hours(settings: Settings, charger: Charger, car: Car, draws: [Amps]) -> Int {
+  phases = min(charger.phases.size, car.phases)
+  draws.sum(amps => amps.units) * settings.volts * settings.interval_seconds * phases / 3_600_000
+}
+
+spec fn fills(settings: Settings, charger: Charger, stay: Stay, draws: [Amps]) -> Bool {
+  stay.arrive_kwh.units + gain(stay.car, watt_hours(settings, charger, stay.car, draws))
+    >= stay.car.battery_kwh.units
+}
+
 // What the car would draw if it never filled. It ends at the first missing reading, since the
 // delays after that can't be known, and a guess could leave the battery fuller than it would have
 // been.
 fn offered(settings: Settings, charger: Charger, car: Car, loads: [Load]) -> List<Amps> {
+  claim result.size <= loads.size
+  claim every at in 0..result.size { not lacks_reading(settings, loads[at]) }
+  claim car.max_amps < charger.min_amps
+    or result.size == loads.size
+    or lacks_reading(settings, loads[result.size])
+  claim takes_what_fits(settings, charger, car, loads, result)
+
   if car.max_amps < charger.min_amps { return [] }
   limited = Charger { ..car.connected_to(charger), max_amps: min(charger.max_amps, car.max_amps) }
   end = loads.find_where(load => not is_logged(load, settings.phases)) else loads.size
@@ -36,9 +95,19 @@ fn intervals_to_deliver(
   draws: [Amps],
   wanted: Energy,
 ) -> Size {
+  claim result <= draws.size
+  claim every at in 0..result {
+    millijoules(settings, charger, draws[..at]) < wanted.units * 3_600_000
+  }
+
+  claim result == draws.size
+    or millijoules(settings, charger, draws[..result]) >= wanted.units * 3_600_000
+
   per_milliamp = settings.volts * settings.interval_seconds * charger.phases.size
   var milliamps = 0
   for at, amps in draws {
+    invariant milliamps == draws[..at].sum(each => each.units)
+
     if milliamps * per_milliamp >= wanted.units * millijoules_per_watt_hour { return at }
     milliamps += amps.units
   }
@@ -48,6 +117,18 @@ fn intervals_to_deliver(
 
 // What the car draws in each interval, up to the one in which its charging ends for the night.
 fn charging(settings: Settings, charger: Charger, stay: Stay, loads: [Load]) -> List<Amps> {
+  claim takes_what_fits(settings, charger, stay.car, loads, result)
+
+  // It goes on until the battery is full or a reading is missing, and no longer.
+  claim every at in 0..result.size {
+    not lacks_reading(settings, loads[at]) and not fills(settings, charger, stay, result[..at])
+  }
+
+  claim stay.car.max_amps < charger.min_amps
+    or result.size == loads.size
+    or lacks_reading(settings, loads[result.size])
+    or fills(settings, charger, stay, result)
+
   var draws = offered(settings, charger, stay.car, loads)
   connected = stay.car.connected_to(charger)
   draws.truncate(intervals_to_deliver(settings, connected, draws, stay.energy_to_fill()))
@@ -56,12 +137,53 @@ fn charging(settings: Settings, charger: Charger, stay: Stay, loads: [Load]) -> 
 
 // What the car draws in each interval of the night.
 pub fn car_draws(settings: Settings, charger: Charger, stay: Stay, loads: [Load]) -> List<Amps> {
+  spec charged = charging(settings, charger, stay, loads)
+  claim result.size == loads.size
+  claim every at, amps in result {
+    amps == if at < charged.size { charged[at] } else { 0 }
+  }
+
+  // Whatever the car, no phase is pushed over the limit, and the minimum and the delay are kept.
+  claim every at, amps in result {
+    amps == 0 or fits_car(charger, stay.car, settings.limit_amps, loads[at], amps)
+  }
+
+  claim every at, amps in result {
+    if is_waiting(charger, settings.interval_seconds, result, at) { amps == 0 }
+  }
+
   var draws = charging(settings, charger, stay, loads)
   draws.grow_to(loads.size, 0)
   draws
 }
 
 pub fn replay_stay(settings: Settings, charger: Charger, stay: Stay, loads: [Load]) -> Night {
+  spec charged = charging(settings, charger, stay, loads)
+  spec has_gap = any load in loads { lacks_reading(settings, load) }
+  claim (result.outcome is :gap) == has_gap
+  claim (result.outcome is :met)
+    == (not has_gap and result.battery is some(battery) and battery.leave_kwh >= stay.need_kwh)
+
+  // The battery stays within its size, and gains just its share of the energy that's shown.
+  claim result.battery is some(battery)
+    and battery.arrive_kwh == stay.arrive_kwh
+    and battery.need_kwh == stay.need_kwh
+    and 0 <= battery.arrive_kwh <= battery.leave_kwh <= stay.car.battery_kwh
+    and battery.leave_kwh.units
+      == battery.arrive_kwh.units + gain(stay.car, result.energy_kwh.units)
+
+  // The figures that installers compare are those of the replay.
+  claim if fills(settings, charger, stay, charged) {
+    result.energy_kwh == stay.energy_to_fill() and result.battery?.full_after == charged.size
+  } else {
+    result.energy_kwh.units == watt_hours(settings, charger, stay.car, charged)
+      and result.battery?.full_after is none
+  }
+
+  claim result.interruptions
+    == logged_stops(stay.car.connected_to(charger), loads, charged, charged.size)
+  claim result.missing_readings == loads.count(load => lacks_reading(settings, load))
+
   Stay { car, arrive_kwh, need_kwh } = stay
   connected = car.connected_to(charger)
   draws = charging(settings, charger, stay, loads)

@@ -87,9 +87,12 @@ spec fn is_replay(
   loads: [Load],
   night: Night,
 ) -> Bool {
-  night == match car {
-    some(driven) => replay_stay(settings, charger, next_stay(driven, date, last_night), loads)
-    none => replay_night(settings, charger, loads)
+  if loads.size > Size.max_items() { return false }
+  match car {
+    some(driven) => next_stay(driven, date, last_night) returns _
+      and replay_stay(settings, charger, next_stay(driven, date, last_night), loads) returns _
+      and night == replay_stay(settings, charger, next_stay(driven, date, last_night), loads)
+    none => night == replay_night(settings, charger, loads)
   }
 }
 
@@ -109,7 +112,15 @@ fn replay_study(
   }
 
   var nights = List<Replayed>()
-  for NightSpan { date, span } in past {
+  for done, NightSpan { date, span } in past {
+    invariant nights.size == done
+    invariant are_replays(state, permit, settings, car, past, nights)
+    invariant every at, replayed in nights {
+      every night in replayed.results {
+        (night.outcome is :gap) == has_gap(state, permit, settings.phases, past[at].span)
+      }
+    }
+
     loads = recording.loads(state, permit, span)
     prove loads == saved_loads(state, permit, span)
 
@@ -119,6 +130,22 @@ fn replay_study(
 
     var results = List<Night>()
     for index, candidate in permit.study.candidates {
+      invariant results.size == index
+      invariant every other, night in results {
+        charger = permit.study.candidates[other].charger
+        last_night: Battery? = if done == 0 {
+          none
+        } else {
+          nights[done - 1].results[other].battery
+        }
+
+        is_replay(settings, charger, car, date, last_night, loads, night)
+      }
+
+      invariant every night in results {
+        (night.outcome is :gap) == has_gap(state, permit, settings.phases, span)
+      }
+
       results.push(match car {
         some(driven) => {
           stay = next_stay(driven, date, last_battery(nights, index))
