@@ -1,7 +1,7 @@
 // How one night would have gone for the household's car, whose battery can fill.
 import time { Date }
 import ./car { Car, Stay, gain }
-import ./charger { Charger, fits, is_waiting }
+import ./charger { Charger, fits, is_waiting, stops_at }
 import ./night {
   Battery, Night, Outcome, count_interruptions, delivered, is_logged, logged_stops, millijoules,
   millijoules_per_watt_hour,
@@ -197,5 +197,83 @@ pub fn replay_stay(settings: Settings, charger: Charger, stay: Stay, loads: [Loa
     interruptions: count_interruptions(connected, loads[..draws.size], draws),
     missing_readings,
     battery: Battery { arrive_kwh, leave_kwh, need_kwh, full_after },
+  }
+}
+
+// Whether `later` is the same as `known` in each interval that has all of its readings.
+pub spec fn fills_in(settings: Settings, known: [Load], later: [Load]) -> Bool {
+  later.size == known.size
+    and every at, load in known { lacks_reading(settings, load) or later[at] == load }
+}
+
+// Two replays draw the same for as long as their loads are the same.
+proof fn same_draws(
+  settings: Settings,
+  charger: Charger,
+  car: Car,
+  known: [Load],
+  later: [Load],
+  some_draws: [Amps],
+  more_draws: [Amps],
+  end: Int,
+) {
+  require takes_what_fits(settings, charger, car, known, some_draws)
+  require takes_what_fits(settings, charger, car, later, more_draws)
+  require 0 <= end <= some_draws.size <= more_draws.size
+  require every at in 0..end { later[at] == known[at] }
+  claim every at in 0..end { some_draws[at] == more_draws[at] }
+  decreases end
+
+  if end > 0 {
+    same_draws(settings, charger, car, known, later, some_draws, more_draws, end - 1)
+    prove every at in 0..end - 1 { stops_at(some_draws, at) == stops_at(more_draws, at) }
+    prove is_waiting(charger, settings.interval_seconds, some_draws, end - 1)
+      == is_waiting(charger, settings.interval_seconds, more_draws, end - 1)
+    prove some_draws[end - 1] <= more_draws[end - 1]
+    prove more_draws[end - 1] <= some_draws[end - 1]
+  }
+}
+
+proof fn more_draws_gain_more(
+  settings: Settings,
+  charger: Charger,
+  car: Car,
+  some_draws: [Amps],
+  more_draws: [Amps],
+) {
+  require some_draws.size <= more_draws.size and some_draws == more_draws[..some_draws.size]
+  claim gain(car, watt_hours(settings, charger, car, some_draws))
+    <= gain(car, watt_hours(settings, charger, car, more_draws))
+
+  prove 0 <= some_draws.sum(amps => amps.units) <= more_draws.sum(amps => amps.units)
+  prove 0
+    <= watt_hours(settings, charger, car, some_draws)
+    <= watt_hours(settings, charger, car, more_draws)
+}
+
+// A car that arrives with no less leaves with no less, whatever the missing readings turn out to
+// be.
+pub proof fn leaves_with_no_less(
+  settings: Settings,
+  charger: Charger,
+  stay: Stay,
+  fuller: Stay,
+  known: [Load],
+  later: [Load],
+) {
+  require fuller.car == stay.car and fuller.arrive_kwh >= stay.arrive_kwh
+  require fills_in(settings, known, later) and known.size <= Size.max_items()
+  require replay_stay(settings, charger, stay, known) returns _
+  require replay_stay(settings, charger, fuller, later) returns _
+  claim replay_stay(settings, charger, stay, known).battery is some(shown)
+    and replay_stay(settings, charger, fuller, later).battery is some(real)
+    and shown.leave_kwh <= real.leave_kwh
+
+  some_draws = charging(settings, charger, stay, known)
+  more_draws = charging(settings, charger, fuller, later)
+  if stay.car.max_amps >= charger.min_amps and not fills(settings, charger, fuller, more_draws) {
+    prove some_draws.size <= more_draws.size
+    same_draws(settings, charger, stay.car, known, later, some_draws, more_draws, some_draws.size)
+    more_draws_gain_more(settings, charger, stay.car, some_draws, more_draws)
   }
 }

@@ -9,7 +9,7 @@ import server/verbs { Verbs }
 import ./access { Permit }
 import ./calendar { Calendar, NightSpan, Span }
 import ./car { Car, Charge, driven_daily }
-import ./car_night { car_draws, next_stay, replay_stay }
+import ./car_night { car_draws, lacks_reading, next_stay, replay_stay }
 import ./charger { Charger }
 import ./night { Battery, Night, Totals, add_up, replay_night }
 import ./recording { saved_load }
@@ -63,7 +63,7 @@ spec fn are_replays(
     })
     and every at, replayed in nights {
       every index, candidate in permit.study.candidates {
-        last_night: Battery? = if at == 0 { none } else { nights[at - 1].results[index].battery }
+        last_night = battery_before(nights, at, index)
         loads = saved_loads(state, permit, past[at].span)
         is_replay(
           settings,
@@ -76,6 +76,10 @@ spec fn are_replays(
         )
       }
     }
+}
+
+spec fn battery_before(nights: [Replayed], at: Int, index: Int) -> Battery? {
+  (try (try nights.get(at - 1)).results.get(index)).battery
 }
 
 spec fn is_replay(
@@ -133,12 +137,7 @@ fn replay_study(
       invariant results.size == index
       invariant every other, night in results {
         charger = permit.study.candidates[other].charger
-        last_night: Battery? = if done == 0 {
-          none
-        } else {
-          nights[done - 1].results[other].battery
-        }
-
+        last_night = battery_before(nights, done, other)
         is_replay(settings, charger, car, date, last_night, loads, night)
       }
 
@@ -159,6 +158,66 @@ fn replay_study(
   }
 
   nights
+}
+
+// A gap never flatters a later night. Take any `later` store that differs only in intervals that
+// lack a reading now: each night that's met now is met there too.
+pub proof fn gaps_never_flatter(
+  state: State,
+  later: State,
+  permit: Permit,
+  settings: Settings,
+  car: Car,
+  past: [NightSpan],
+  shown: [Replayed],
+  real: [Replayed],
+  index: Int,
+  at: Int,
+) {
+  require every slot: Size {
+    lacks_reading(settings, saved_load(state, permit, slot))
+      or saved_load(later, permit, slot) == saved_load(state, permit, slot)
+  }
+
+  require are_replays(state, permit, settings, car, past, shown)
+  require are_replays(later, permit, settings, car, past, real)
+  require 0 <= at < shown.size == real.size and 0 <= index < permit.study.candidates.size
+  claim if shown[at].results[index].outcome is :met { real[at].results[index].outcome is :met }
+  claim shown[at].results[index].battery is some(cautious)
+    and real[at].results[index].battery is some(actual)
+    and cautious.leave_kwh <= actual.leave_kwh
+    and cautious.need_kwh == actual.need_kwh
+  decreases at
+
+  if at > 0 {
+    gaps_never_flatter(state, later, permit, settings, car, past, shown, real, index, at - 1)
+  }
+
+  charger = permit.study.candidates[index].charger
+  NightSpan { date, span } = past[at]
+  (known, filled) = (saved_loads(state, permit, span), saved_loads(later, permit, span))
+  prove car_night.fills_in(settings, known, filled)
+  prove is_replay(
+    settings,
+    charger,
+    car,
+    date,
+    battery_before(shown, at, index),
+    known,
+    shown[at].results[index],
+  )
+  prove is_replay(
+    settings,
+    charger,
+    car,
+    date,
+    battery_before(real, at, index),
+    filled,
+    real[at].results[index],
+  )
+  stay = next_stay(car, date, battery_before(shown, at, index))
+  fuller = next_stay(car, date, battery_before(real, at, index))
+  car_night.leaves_with_no_less(settings, charger, stay, fuller, known, filled)
 }
 
 // Each candidate's totals, in the order that they were added.
