@@ -1,7 +1,7 @@
 // How one night would have gone for the household's car, whose battery can fill.
 import time { Date }
 import ./car { Car, Stay, gain }
-import ./charger { Charger, fits, is_waiting, stops_at }
+import ./charger { Charger, is_waiting }
 import ./night {
   Battery, Night, Outcome, count_interruptions, delivered, is_logged, logged_stops, millijoules,
   millijoules_per_watt_hour,
@@ -226,11 +226,6 @@ proof fn same_draws(
 
   if end > 0 {
     same_draws(settings, charger, car, known, later, some_draws, more_draws, end - 1)
-    prove every at in 0..end - 1 { stops_at(some_draws, at) == stops_at(more_draws, at) }
-    prove is_waiting(charger, settings.interval_seconds, some_draws, end - 1)
-      == is_waiting(charger, settings.interval_seconds, more_draws, end - 1)
-    prove some_draws[end - 1] <= more_draws[end - 1]
-    prove more_draws[end - 1] <= some_draws[end - 1]
   }
 }
 
@@ -244,11 +239,6 @@ proof fn more_draws_gain_more(
   require some_draws.size <= more_draws.size and some_draws == more_draws[..some_draws.size]
   claim gain(car, watt_hours(settings, charger, car, some_draws))
     <= gain(car, watt_hours(settings, charger, car, more_draws))
-
-  prove 0 <= some_draws.sum(amps => amps.units) <= more_draws.sum(amps => amps.units)
-  prove 0
-    <= watt_hours(settings, charger, car, some_draws)
-    <= watt_hours(settings, charger, car, more_draws)
 }
 
 // A car that arrives with no less leaves with no less, whatever the missing readings turn out to
@@ -272,7 +262,6 @@ pub proof fn leaves_with_no_less(
   some_draws = charging(settings, charger, stay, known)
   more_draws = charging(settings, charger, fuller, later)
   if stay.car.max_amps >= charger.min_amps and not fills(settings, charger, fuller, more_draws) {
-    prove some_draws.size <= more_draws.size
     same_draws(settings, charger, stay.car, known, later, some_draws, more_draws, some_draws.size)
     more_draws_gain_more(settings, charger, stay.car, some_draws, more_draws)
   }

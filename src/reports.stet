@@ -128,10 +128,6 @@ fn replay_study(
     loads = recording.loads(state, permit, span)
     prove loads == saved_loads(state, permit, span)
 
-    prove has_gap(state, permit, settings.phases, span) == any load in loads {
-      any phase in 0..settings.phases { load[phase] is none }
-    }
-
     var results = List<Night>()
     for index, candidate in permit.study.candidates {
       invariant results.size == index
@@ -196,7 +192,6 @@ pub proof fn gaps_never_flatter(
   charger = permit.study.candidates[index].charger
   NightSpan { date, span } = past[at]
   (known, filled) = (saved_loads(state, permit, span), saved_loads(later, permit, span))
-  prove car_night.fills_in(settings, known, filled)
   prove is_replay(
     settings,
     charger,
