@@ -11,6 +11,10 @@ homeowners see how many nights would have met their needs. NOTES.md has the rule
 It listens on `HOST` and `PORT` (127.0.0.1:8080), and keeps its data in the folder `DATA` (data).
 If it's reached by a name, list that in `HOSTS`, and put a proxy in front for TLS.
 
+**Operators: sign-up is open.** Anyone who can reach the server can make an account, and each limit on
+data is for one account. So many accounts can fill the server, at about 20 MB of memory each, and nobody
+can then add a study or a charger.
+
 ## A small study
 ```sh
 call() { curl -s "127.0.0.1:8080$2" -H "Authorization: Bearer $1" ${3+--json} ${3+"$3"}; echo; }
@@ -41,8 +45,39 @@ call $homeowner $study/summary
 The summary says: "You would have had your 5 kWh on 1 of 2 nights. We can't tell about 1 night with
 gaps in the log."
 
+**Installers: a false spike can't be removed.** Of two readings for the same time, the higher is kept.
+So one from a faulty logger or a stolen key stays in the reports until you delete the study.
+
+## The household's car
+Without a car, a charger takes all that fits, all night. With one, each charger has its own battery,
+which stops charging when it's full and carries what's left to the next night.
+```sh
+curl -s -X PUT "127.0.0.1:8080$study/car" -H "Authorization: Bearer $installer" --json '{
+  "battery_kwh": 40, "start_kwh": 36, "efficiency_percent": 90, "phases": 3, "max_amps": 16,
+  "driving_kwh": [5, 5, 5, 5, 8, 30, 4]}'
+call $installer $study/nights/2026-12-01  # from 36 to 40 kWh with 4.445 at the wall, full at 00:15
+```
+
+| Field | What it is |
+|-|-|
+| `battery_kwh` | Above 0, up to 1,000 |
+| `start_kwh` | The charge before the first night, 0 to `battery_kwh` |
+| `efficiency_percent` | How much of the wall's energy reaches the battery, a whole number from 50 to 100 |
+| `phases` | 1 to 3. If the charger has more, the car uses those that it lists first |
+| `max_amps` | Above 0, up to 1,000. If it's below a charger's minimum, that one never charges |
+| `driving_kwh` | Seven amounts, Monday first, each 0 to 1,000 |
+
+Amounts have up to three decimals. A night without gaps is then met if the car leaves with enough for
+the next day's driving. On a night with a gap, charging ends at the first missing reading.
+- Both night reports gain `arrive_kwh`, `leave_kwh`, `need_kwh` and `full_at`. That's the end of the
+  interval in which the battery filled, the night's start if it arrived full, or else null.
+- The comparison gains `nights_full`, and `shortfall_kwh`, the total that the short nights lacked.
+  Nights with gaps add nothing to either.
+- The summary shows none of the car's figures, and its `need_kwh` is null. With `?need_kwh=`, the study
+  is replayed with that as every day's driving.
+
 ## Routes
-Bodies are JSON, and every field in the example is required. `limit_amps` is for each phase, and
+Bodies are JSON, and every field in the examples is required. `limit_amps` is for each phase, and
 `volts` is between a phase and neutral. A reading is the load for the interval that begins `at`,
 with null for a phase that wasn't measured. A 400 names the `field` that's wrong.
 
@@ -52,6 +87,7 @@ with null for a phase that wasn't measured. A 400 names the `field` that's wrong
 | `POST`, `GET /studies` | Creates a study, or lists them. Pass a page's `next` as `?from=` |
 | `GET`, `PATCH`, `DELETE /studies/:id` | A study's settings, and its first and last reading |
 | `POST`, `GET /studies/:id/chargers`; `DELETE …/chargers/:charger_id` | Its candidate chargers |
+| `PUT`, `GET`, `DELETE /studies/:id/car` | Its one car. The last two give 404 if there's none |
 | `POST`, `DELETE /studies/:id/keys/logger` or `…/keys/homeowner` | Issues or revokes a key |
 | `POST /studies/:id/readings` | Saves a batch. **The logger's key works here** |
 | `GET /studies/:id/peaks?minutes=15&count=3` | Each phase's sustained peaks |
@@ -76,10 +112,10 @@ with null for a phase that wasn't measured. A 400 names the `field` that's wrong
 - A charger only runs where each phase that it's wired to has a reading, and stays within the limit
   on each of them separately.
 - It's off, or between its minimum and maximum current, and it stays off for its restart delay. At
-  any other time it takes all that fits.
+  any other time it takes all that fits, until the night or a car's charging ends.
 - A night's energy and interruptions are those of that replay. The night is a gap exactly when the
-  store lacks a reading of any phase, and is met exactly when it has no gap and the energy covers the
-  need.
+  store lacks a reading of any phase. Without a car, it's met exactly when it has no gap and the energy
+  covers the need.
 - A charger's totals count each of its own nights once, as met, short or a gap. Their energy, worst
   night and interruptions are exactly those of the nights without gaps.
 - No window of the saved log has a higher average than the first peak, wherever it begins. Each later
@@ -87,6 +123,17 @@ with null for a phase that wasn't measured. A 400 names the `field` that's wrong
   averages count a missing reading as 0 A, so a real peak can be understated, or missed, in a gap.
 - A peak's average is its window's, rounded up to a milliamp. Its highest reading and its count of
   missing ones are exact.
+
+**Proved about a car:**
+- Each phase that it uses stays within the limit while it charges. The current is within both maximums,
+  and the charger keeps its minimum and its delay.
+- It takes all that fits until it's full or a reading is missing, and nothing after that.
+- The battery is never below nothing or above its size. In a night it gains just `energy_kwh` times the
+  efficiency, rounded down, and a night that fills it takes the fewest watt-hours that do. Between
+  nights it loses just the next day's driving, or all that it had.
+- A night is met exactly when it has no gap and the car leaves with its need. The full nights and the
+  shortfall are exactly those of the nights without gaps.
+- A night that's met would still be met, whatever the missing readings turn out to be.
 
 **Proved for every route and job,** and also checked on every change: no reading is lost or lowered
 while its study exists, a study's phases and interval never change, and the removal of a deleted
@@ -109,11 +156,12 @@ rows. These are only tested:
 - When a study's days and nights begin and end, with time zones and clock changes, and which nights
   are over.
 - Parsing a request, signing in, and the end of a key that's replaced or revoked.
-- That each route passes the right caller, settings and window to the proved code, and puts each result
-  under the right charger, phase and time in its reply.
+- That each route passes the right caller, settings, car and window to the proved code, and puts each
+  result under the right charger, phase and time in its reply.
+- That one night asked for alone agrees with the list, and that the summary has none of the car's figures.
 - That a crowd's scattered batches don't hold up other loggers.
 
 Every report is compared with a plain model, from request to reply, on random homes with one to three
-phases and through changes of the clocks. Tests also break each of the store's rules, and cover who may
-use each route, that outsiders can't tell what a house drew, crashes, a full disk, callers who act at
-once, the largest study, and an installer who runs out of room.
+phases, with and without a car, and through changes of the clocks. Tests also break each of the store's
+rules, and cover who may use each route, that outsiders can't tell what a house drew, crashes, a full
+disk, callers who act at once, the largest study, and an installer who runs out of room.
