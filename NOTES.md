@@ -1,9 +1,10 @@
 # Notes
 
 ## Open questions
-- **Is a battery's gain worked out from the night's `energy_kwh` as it's shown?** Yes, from those whole
-  watt-hours, so a report's figures can be checked against each other. Starting from the unrounded
-  energy would add at most a watt-hour a night.
+- **After a dropout, when does a car's restart delay begin?** At the latest time that the charger could
+  have stopped, whatever the missing readings were. Counting from the first missing reading would break
+  rule 9. With a delay of two intervals and two readings lost, that would show [16, 0, 0, 16], where the
+  real charger may have drawn only [16, 6, 0, 0]. So the car gets [16, 0, 0, 0].
 
 ## Rules that must always hold
 1. The charger never pushes any phase of my supply over the limit, and spare current on one phase
@@ -21,6 +22,10 @@
    charged and driven.
 9. A gap never flatters a later night: a night that's met would still be met, whatever the missing
    readings turn out to be.
+10. With no restart delay, my car takes all that fits in every interval that has readings for its
+    phases, until it's full.
+11. The way that a car waits after a dropout changes no answer of a study that has no car, or no missing
+    readings.
 
 ## Other rules
 ### Decided by the owner
@@ -35,6 +40,7 @@
 - Anyone may sign up as an installer, and each limit on data is for one account.
 - Issuing a key needs no password, and keys don't expire. One that's issued with a stolen session works
   until the installer replaces or revokes it.
+- A battery's gain is worked out from the night's `energy_kwh` as it's shown, in whole watt-hours.
 
 ### With a car
 - Each charger has its own battery, which holds `start_kwh` before the night of `first_day`, even if
@@ -45,9 +51,13 @@
 - The battery gains `energy_kwh` times the efficiency, rounded down to a watt-hour once a night.
 - Charging ends the moment the battery is full, even within an interval, whose `amps` still shows the
   current that ran. `energy_kwh` is then the fewest whole watt-hours that fill it.
-- Charging also ends at the night's first missing reading on any of the study's phases, and the battery
-  keeps what it had gained. The night is a gap even if the battery was already full.
-- Neither of those stops is an interruption, and nor is anything later that night.
+- That stop isn't an interruption, and nor is anything later that night.
+- A missing reading on a phase that the car uses pauses its charging, and one on any other phase doesn't.
+  Either makes the night a gap, even if the battery was already full.
+- After a dropout, the car charges in just the intervals in which the charger would be running whatever
+  the missing readings were. What it charges then counts like the rest, and carries over.
+- The pause isn't an interruption, even if another phase lacks room during it. Once the car is charging
+  again, a stop for lack of room is one.
 - A night's need is the `driving_kwh` of the day after its date. A night without gaps is met if the car
   leaves with at least that, even if it charged nothing, and is otherwise short.
 - After every night, gaps included, the need comes off the battery, down to 0 at lowest.
@@ -56,7 +66,8 @@
 
 ### The rest
 - Without a car, a charger takes all that fits until the night ends, and interruptions are counted for
-  the whole night, even once `need_kwh` is met.
+  the whole night, even once `need_kwh` is met. If a dropout stops it, its delay runs from the first
+  missing reading, since nothing carries over to a later night.
 - A study's nights run from the evening of `first_day` to the morning of `last_day`. Each goes by its
   evening's date, even if the car is plugged in after midnight, and is counted once it's over. Hours
   that don't cross midnight belong to the day before if they begin before noon, even 09:00 to 17:00.
