@@ -25,7 +25,7 @@ pub spec fn fits(charger: Charger, limit: Amps, load: Load, amps: Current) -> Bo
 }
 
 // The most that the charger can draw beside this load, or 0 if even its minimum doesn't fit.
-fn Charger.room(self, limit: Amps, load: Load) -> Amps {
+pub fn Charger.room(self, limit: Amps, load: Load) -> Amps {
   claim result == 0 or fits(self, limit, load, result)
   claim every amps: Current {
     if fits(self, limit, load, amps) { amps <= result }

@@ -1,0 +1,52 @@
+import ./charger { Delay }
+import ./samples { on_phase_one, wallbox }
+
+// Replays minutes under a limit of 40 A, where 39 A leaves no room, and -1 is a missing reading.
+fn with_delay(seconds: Delay, house: [Int]) -> List<Int> {
+  charger = Charger { ..wallbox(), restart_delay_seconds: seconds }
+  sure_draws(charger, 40, 60, on_phase_one(house)).map(amps => amps.to_int(:down))
+}
+
+test "with a delay of up to one reading, charging picks up as soon as the readings are back" {
+  expect with_delay(each(0, 60), [-1, -1, 0, -1, 10, -1, 39, 0]) == [0, 0, 32, 0, 30, 0, 0, 32]
+}
+
+test "the delay runs from a dropout's last missing reading" {
+  expect with_delay(each(61, 120), [0, -1, 0, 0]) == [32, 0, 0, 32]
+  expect with_delay(120, [0, -1, -1, -1, 0, 0]) == [32, 0, 0, 0, 0, 32]
+  expect with_delay(120, [-1, -1, 0, 0]) == [0, 0, 0, 32]
+}
+
+test "a missing reading adds no delay where the charger can't have been running" {
+  expect with_delay(180, [-1, 0]) == [0, 32]
+  expect with_delay(180, [39, -1, 0]) == [0, 0, 32]
+  expect with_delay(180, [0, 39, -1, -1, 0]) == [32, 0, 0, 0, 32]
+}
+
+test "a charger that may have run through a dropout may stop at the next lack of room" {
+  expect with_delay(180, [0, -1, 0, 39, 0, 0, 0]) == [32, 0, 0, 0, 0, 0, 32]
+  expect with_delay(120, [-1, 39, 0, 0]) == [0, 0, 0, 32]
+  expect with_delay(120, [0, -1, 39, 39, 0]) == [32, 0, 0, 0, 32]
+}
+
+test "a phase with no room shows that the charger was off, even while another isn't logged" {
+  charger = Charger { ..wallbox(), phases: [1, 2], restart_delay_seconds: 120 }
+  expect sure_draws(charger, 40, 60, [[0, 0, 0], [39, none, 0], [39, none, 0], [0, 0, none]])
+    == [32, 0, 0, 32]
+}
+
+// Every way to pick one item from each of these lists.
+fn combinations(choices: [List<Int>]) -> List<List<Int>> {
+  last = choices.last() else return [[]]
+  combinations(choices[..choices.size - 1]).flat_map(earlier => last.map(item => earlier + [item]))
+}
+
+test "on every short night, each draw is the least that any of the missing readings would give" {
+  charger = Charger { ..wallbox(), restart_delay_seconds: each(0, 60, 61, 180, 240, 86_400) }
+  for house in combinations(List.filled(8, [-1, 10, 39])) {
+    possible = combinations(house.map(amps => if amps == -1 { [34, 39] } else { [amps] }))
+      .map(real => charger.replay(40, 60, on_phase_one(real)))
+    expect sure_draws(charger, 40, 60, on_phase_one(house)).map(amps => some(amps))
+      == List.filled_by(8, at => possible.map(draws => draws[at]).min())
+  }
+}
