@@ -2,6 +2,7 @@
 import time { Date }
 import ./car { Car, Stay, gain }
 import ./charger { Charger, is_waiting }
+import ./dropout { sure_draws }
 import ./night {
   Battery, Night, Outcome, count_interruptions, delivered, is_logged, logged_stops, millijoules,
   millijoules_per_watt_hour,
@@ -71,9 +72,7 @@ spec fn fills(settings: Settings, charger: Charger, stay: Stay, draws: [Amps]) -
     >= stay.car.battery_kwh.units
 }
 
-// What the car would draw if it never filled. It ends at the first missing reading, since the
-// delays after that can't be known, and a guess could leave the battery fuller than it would have
-// been.
+// What the car would draw if it never filled.
 fn offered(settings: Settings, charger: Charger, car: Car, loads: [Load]) -> List<Amps> {
   claim result.size <= loads.size
   claim every at in 0..result.size { not lacks_reading(settings, loads[at]) }
@@ -84,8 +83,7 @@ fn offered(settings: Settings, charger: Charger, car: Car, loads: [Load]) -> Lis
 
   if car.max_amps < charger.min_amps { return [] }
   limited = Charger { ..car.connected_to(charger), max_amps: min(charger.max_amps, car.max_amps) }
-  end = loads.find_where(load => not is_logged(load, settings.phases)) else loads.size
-  limited.replay(settings.limit_amps, settings.interval_seconds, loads[..end])
+  sure_draws(limited, settings.limit_amps, settings.interval_seconds, loads)
 }
 
 // How many of the draws it takes to deliver `wanted`, or all of them if they never do.

@@ -44,12 +44,21 @@ test "only a stop before the battery is full is an interruption" {
   expect night_of(arriving_with(40), loads).interruptions == 0
 }
 
-test "a missing reading on any phase ends the night's charging, without an interruption" {
-  var loads = on_phase_one([0, 24, 0, 24])
-  loads[1][each(0..3)] = none
-  expect car_draws(home(), wallbox(), arriving_with(30), loads) == [16, 0, 0, 0]
+test "a missing reading pauses the charging, and only a later stop is an interruption" {
+  loads = on_phase_one([0, -1, 0, 24])
+  expect car_draws(home(), wallbox(), arriving_with(30), loads) == [16, 0, 16, 0]
   night = night_of(arriving_with(30), loads)
-  expect night.outcome == :gap and night.interruptions == 0 and night.battery?.leave_kwh == 30.92
+  expect night.outcome == :gap and night.interruptions == 1 and night.battery?.leave_kwh == 31.84
+  expect night_of(arriving_with(40), loads).outcome == :gap
+  expect night_of(arriving_with(30), on_phase_one([0, -1, 24, 0])).interruptions == 0
+}
+
+test "a missing reading on another phase makes a gap, but hides neither room nor a stop" {
+  var loads = on_phase_one([0, 24, 0, 24])
+  loads[each(0..4)][each(1, 2)] = none
+  expect car_draws(home(), wallbox(), arriving_with(30), loads) == [16, 0, 16, 0]
+  night = night_of(arriving_with(30), loads)
+  expect night.outcome == :gap and night.interruptions == 2
   expect night_of(arriving_with(40), loads).outcome == :gap
 }
 

@@ -198,6 +198,26 @@ fn Home.random_night(self, edit rng: Rng, number: Int) -> List<Reading> {
   readings
 }
 
+// The same home with a logger that keeps dropping out, on one phase or on all, for up to six
+// intervals at a time.
+pub fn Home.with_dropouts(self, seed: u64) -> Home {
+  var rng = random.new(seed), readings = copy @readings
+  for number in 0..night_count {
+    (start, end) = @night(number)
+    for from in start..end by @interval {
+      if rng.below(if from == start { 3 } else { 10 }) > 0 { continue }
+      until = min(from + @interval * rng.between(1, 6), end)
+      lost = rng.sample(List.filled_by(@phases, phase => phase), one_of(edit rng, [1, @phases]))
+      for edit reading in readings {
+        if not (from <= reading.at.seconds() < until) { continue }
+        for phase in lost { reading.amps[phase] = none }
+      }
+    }
+  }
+
+  Home { ..self, readings }
+}
+
 // Most loads are light. Others leave a charger its minimum to within a milliamp, or are over the
 // limit.
 fn Home.random_load(self, edit rng: Rng) -> Thousandths {

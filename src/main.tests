@@ -10,7 +10,7 @@ import server/scenarios {
 }
 import server/two_worlds
 import ./car { Car, CarFields }
-import ./charger { Charger }
+import ./charger { Charger, Delay }
 import ./homes { Home }
 import ./model
 import ./samples { hatchback, home, moment, wallbox }
@@ -535,7 +535,7 @@ test "a gap beside a change of the clocks still makes its night a gap" with scen
 
 // Three nights of an hour from a Thursday, with an 11 kW charger and this car. The house draws 2 A
 // on each phase on Friday and Saturday, and `thursday` on the first.
-fn car_study(installer: TestClient, car: Car, thursday: [Str]) -> Text {
+fn car_study(installer: TestClient, car: Car, thursday: [Str], delay: Delay = 0) -> Text {
   path = new_study(installer, study.Settings {
     ..home(),
     first_day: samples.date("2026-12-03"),
@@ -544,7 +544,8 @@ fn car_study(installer: TestClient, car: Car, thursday: [Str]) -> Text {
     need_kwh: 5,
   })
 
-  _ = new_charger(installer, path, Charger { ..wallbox(), phases: [3, 1, 2], max_amps: 16 })
+  candidate = Charger { ..wallbox(), phases: [3, 1, 2], max_amps: 16, restart_delay_seconds: delay }
+  _ = new_charger(installer, path, candidate)
   for (evening, loads) in [("03", thursday), ("04", quiet_hour), ("05", quiet_hour)] {
     expect installer.post("{path}/readings", batch("2026-12-{evening}T23:00:00Z", loads)).status()
       == 204
@@ -613,25 +614,142 @@ test "a car stops charging when it's full" with scenarios {
   })
 }
 
-test "a gap leaves later nights short until its reading is posted" with scenarios {
+fn half_full() -> Car { CarFields { ..hatchback(), start_kwh: 20 } }
+
+const one_dropout: [Str] = ["2,2,2", "2,null,2", "2,2,2", "2,2,2"]
+const no_reading: Str = "null,null,null"
+
+// How Thursday's charging went. Both night reports have to agree on it.
+fn thursday_log(installer: TestClient, path: Str) -> Text {
+  night = json.decode<model.Night>(installer.get("{path}/nights/2026-12-03").json_at("chargers.0"))
+  listed = json.decode<model.Night>(installer.get("{path}/nights").json_at("nights.0.chargers.0"))
+  expect listed == model.Night { ..night, amps: [] }
+  amps = night.amps.map(drawn => drawn.text().without_trailing_zeros()).join(" ")
+  "{night.outcome}: {amps} A, {night.energy_kwh} kWh, {night.interruptions} interrupted"
+}
+
+test "charging carries on after a dropout, and counts toward the next night" with scenarios {
   with_server(() => {
     ann = sign_up("ann")
-    half_full = CarFields { ..hatchback(), start_kwh: 20 }
-    path = car_study(ann, half_full, ["2,2,2", "2,null,2", "2,2,2", "2,2,2"])
-    expect ann.get("{path}/nights/2026-12-03").json_at("chargers.0.amps")
-      == "[16.000,0.000,0.000,0.000]"
+    path = car_study(ann, half_full(), one_dropout)
+    expect thursday_log(ann, path) == "gap: 16 0 16 16 A, 8.280 kWh, 0 interrupted"
     expect battery_log(ann, path) == [
-      "20.000 to 22.760 for 8.000: gap, full at null",
-      "14.760 to 25.800 for 30.000: short, full at null",
-      "0.000 to 11.040 for 4.000: met, full at null",
+      "20.000 to 28.280 for 8.000: gap, full at null",
+      "20.280 to 31.320 for 30.000: met, full at null",
+      "1.320 to 12.360 for 4.000: met, full at null",
     ]
 
-    _ = ann.post("{path}/readings", batch("2026-12-03T23:15:00Z", ["null,2,null"]))
-    expect battery_log(ann, path) == [
+    compared = ann.get("{path}/comparison")
+    expect compared.int_at("chargers.0.nights_met") == 2
+    expect compared.int_at("chargers.0.nights_with_gaps") == 1
+    expect compared.json_at("chargers.0.energy_kwh") == "22.080"
+    expect compared.json_at("chargers.0.worst_night_kwh") == "11.040"
+    expect compared.json_at("chargers.0.shortfall_kwh") == "0.000"
+  })
+}
+
+test "a missing reading that's posted later adds what fits beside it" with scenarios {
+  with_server(() => {
+    ann = sign_up("ann")
+    busy = car_study(ann, half_full(), one_dropout)
+    _ = ann.post("{busy}/readings", batch("2026-12-03T23:15:00Z", ["null,15,null"]))
+    expect thursday_log(ann, busy) == "met: 16 10 16 16 A, 10.005 kWh, 0 interrupted"
+    expect battery_log(ann, busy)[0] == "20.000 to 30.005 for 8.000: met, full at null"
+    expect ann.get("{busy}/comparison").int_at("chargers.0.nights_met") == 3
+
+    quiet = car_study(ann, half_full(), one_dropout)
+    _ = ann.post("{quiet}/readings", batch("2026-12-03T23:15:00Z", ["null,2,null"]))
+    expect battery_log(ann, quiet) == [
       "20.000 to 31.040 for 8.000: met, full at null",
       "23.040 to 34.080 for 30.000: met, full at null",
       "4.080 to 15.120 for 4.000: met, full at null",
     ]
+  })
+}
+
+test "charging picks up after every dropout, even one at the night's start" with scenarios {
+  with_server(() => {
+    ann = sign_up("ann")
+    path = car_study(ann, half_full(), [no_reading, "2,2,2", no_reading, "2,2,2"])
+    expect thursday_log(ann, path) == "gap: 0 16 0 16 A, 5.520 kWh, 0 interrupted"
+    expect battery_log(ann, path) == [
+      "20.000 to 25.520 for 8.000: gap, full at null",
+      "17.520 to 28.560 for 30.000: short, full at null",
+      "0.000 to 11.040 for 4.000: met, full at null",
+    ]
+
+    expect ann.get("{path}/comparison").json_at("chargers.0.shortfall_kwh") == "1.440"
+  })
+}
+
+test "a car waits out the restart delay after a dropout" with scenarios {
+  with_server(() => {
+    ann = sign_up("ann")
+    path = car_study(ann, half_full(), one_dropout, delay: 1_800)
+    expect thursday_log(ann, path) == "gap: 16 0 0 16 A, 5.520 kWh, 0 interrupted"
+    expect battery_log(ann, path)[0] == "20.000 to 25.520 for 8.000: gap, full at null"
+  })
+}
+
+// If the delay ran from the first missing reading, as it does without a car, Friday would be met
+// until the readings came.
+test "a stop that a dropout hides doesn't flatter the next night" with scenarios {
+  with_server(() => {
+    ann = sign_up("ann")
+    driven = CarFields { ..hatchback(), start_kwh: 22 }
+    path = car_study(ann, driven, ["2,2,2", no_reading, no_reading, "2,2,2"], delay: 1_800)
+    expect thursday_log(ann, path) == "gap: 16 0 0 0 A, 2.760 kWh, 0 interrupted"
+    expect battery_log(ann, path)[1] == "16.760 to 27.800 for 30.000: short, full at null"
+
+    _ = ann.post("{path}/readings", batch("2026-12-03T23:15:00Z", ["19,2,2", "24,2,2"]))
+    expect thursday_log(ann, path) == "met: 16 6 0 0 A, 3.795 kWh, 1 interrupted"
+    expect battery_log(ann, path)[1] == "17.795 to 28.835 for 30.000: short, full at null"
+  })
+}
+
+test "a dropout on a phase that the car doesn't use doesn't stop it" with scenarios {
+  with_server(() => {
+    ann = sign_up("ann")
+    path = car_study(ann, CarFields { ..half_full(), phases: 1 }, one_dropout)
+    expect thursday_log(ann, path) == "gap: 16 16 16 16 A, 3.680 kWh, 0 interrupted"
+  })
+}
+
+test "a battery can fill after a dropout, but that isn't a full night" with scenarios {
+  with_server(() => {
+    ann = sign_up("ann")
+    path = car_study(ann, CarFields { ..hatchback(), start_kwh: 36 }, one_dropout)
+    expect thursday_log(ann, path) == "gap: 16 0 16 0 A, 4.000 kWh, 0 interrupted"
+    expect battery_log(ann, path) == [
+      "36.000 to 40.000 for 8.000: gap, full at 2026-12-03T23:45:00+00:00",
+      "32.000 to 40.000 for 30.000: met, full at 2026-12-04T23:45:00+00:00",
+      "10.000 to 21.040 for 4.000: met, full at null",
+    ]
+
+    expect ann.get("{path}/comparison").int_at("chargers.0.nights_full") == 1
+  })
+}
+
+test "a stop after a dropout is an interruption, but not in the comparison" with scenarios {
+  with_server(() => {
+    ann = sign_up("ann")
+    path = car_study(ann, half_full(), [no_reading, "2,2,2", "24,2,2", "2,2,2"])
+    expect thursday_log(ann, path) == "gap: 0 16 0 16 A, 5.520 kWh, 1 interrupted"
+    expect ann.get("{path}/comparison").int_at("chargers.0.interruptions") == 0
+  })
+}
+
+test "without a car, a charger restarts after a dropout as after any stop" with scenarios {
+  with_server(() => {
+    ann = sign_up("ann")
+    path = car_study(ann, half_full(), one_dropout)
+    expect ann.delete("{path}/car").status() == 204
+    expect thursday_log(ann, path) == "gap: 16 0 16 16 A, 8.280 kWh, 0 interrupted"
+    expect ann.get("{path}/comparison").int_at("chargers.0.nights_met") == 2
+
+    slow = car_study(ann, half_full(), ["2,2,2", no_reading, no_reading, "2,2,2"], delay: 1_800)
+    expect ann.delete("{slow}/car").status() == 204
+    expect thursday_log(ann, slow) == "gap: 16 0 0 16 A, 5.520 kWh, 0 interrupted"
   })
 }
 
@@ -985,6 +1103,12 @@ test "the reports agree with a plain model, for each kind of home" with scenario
   (place, hours, phases) = (each(homes.Place.all), each(homes.Hours.all), each(1..=3))
   seed = u64(Int(place) * 100 + Int(hours) * 10 + phases)
   house = Home.random(place, hours, phases, seed)
+  compare_with_model(house, house.random_vehicle(seed))
+}
+
+test "the reports agree with a plain model when the logger keeps dropping out" with scenarios {
+  seed = u64(each(0..24))
+  house = Home.random(:utc, :evening_only, Int(seed) % 3 + 1, seed).with_dropouts(seed)
   compare_with_model(house, house.random_vehicle(seed))
 }
 

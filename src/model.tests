@@ -84,6 +84,40 @@ pub fn charge(home: Home, box: Box, loads: [List<Thousandths?>]) -> Night {
   }
 }
 
+data BoxState { is_on: Bool, seconds_to_wait: Int }
+
+// Takes each state that the charger could be in through one interval, with the missing readings at
+// their lowest and at their highest. Returns the least that it draws in any of them.
+fn least_current(
+  home: Home,
+  box: Box,
+  load: [Thousandths?],
+  edit states: Set<BoxState>,
+) -> Thousandths {
+  var least = box.max_amps
+  for state in replace(edit states, Set()) {
+    for guess in [0, 1_000] {
+      guessed = load.map(house => some(house else Thousandths(guess)))
+      amps: Thousandths = if state.seconds_to_wait > 0 {
+        0
+      } else {
+        highest_current(box, home.limit, guessed)
+      }
+
+      wait = if state.is_on and amps == 0 {
+        box.restart_delay_seconds
+      } else {
+        state.seconds_to_wait
+      }
+
+      states.add(BoxState { is_on: amps > 0, seconds_to_wait: max(wait - home.interval, 0) })
+      least = min(least, amps)
+    }
+  }
+
+  least
+}
+
 // Night `number` for a car. It meters one watt-hour at a time, and then takes the next day's
 // driving off the battery.
 pub fn charge_and_drive(
@@ -101,23 +135,20 @@ pub fn charge_and_drive(
   var now = home.night(number).0
   var full_at: Int? = if battery == car.battery_kwh { now } else { none }
   var draws = List<Thousandths>(), millijoules = 0, watt_hours = 0
-  var interruptions = 0, missing_readings = 0, was_on = false, seconds_to_wait = 0
+  var interruptions = 0, missing_readings = 0, was_on = false
+  var states = Set.of([BoxState { is_on: false, seconds_to_wait: 0 }])
   for load in loads {
     if load.has(none) { missing_readings += 1 }
-    has_ended = missing_readings > 0 or full_at is not none
-    amps: Thousandths = if has_ended or seconds_to_wait > 0 {
-      0
+    amps: Thousandths = if full_at is none {
+      least_current(home, used, load, edit states)
     } else {
-      highest_current(used, home.limit, load)
+      0
     }
 
-    if was_on and amps == 0 and not has_ended {
-      seconds_to_wait = box.restart_delay_seconds
-      interruptions += 1
-    }
+    is_paused = used.phases.any(phase => load[phase - 1] is none)
+    if was_on and amps == 0 and full_at is none and not is_paused { interruptions += 1 }
 
     now += home.interval
-    seconds_to_wait -= home.interval
     was_on = amps > 0
     draws.push(amps)
     for _ in used.phases { millijoules += amps.units * home.volts * home.interval }
