@@ -1,6 +1,6 @@
 // Runs the largest study through the built server: 46 days of three phases at a reading a second,
-// with 20 chargers and nights of almost 24 hours, without a car and then with one. It logs
-// how long each step takes.
+// with 20 chargers and nights of almost 24 hours. It has a car and many dropouts at first, and then
+// the whole log, without a car and with one. It logs how long each step takes.
 import exec
 import json { Json }
 import unix
@@ -38,6 +38,9 @@ fn reading(second: Int) -> Reading {
   Reading { at: Moment.from_seconds(first_second + second), amps }
 }
 
+// At first, the logger loses the last ten seconds of every half hour.
+fn is_lost(second: Int) -> Bool { second % 1_800 >= 1_790 }
+
 fn timed<E>(step: Str, run: fn() fails E) {
   began = Clock.monotonic()
   run()
@@ -62,10 +65,22 @@ fn main() {
   id = api.post_json<Made>("/studies", home).id
   for _ in 0..20 { _ = api.post_json<Made>("/studies/{id}/chargers", wallbox) }
 
-  timed("all of the readings", () => {
+  timed("the readings, with dropouts", () => {
     for first in 0..seconds by batch_size {
-      post_readings(api, id, List.filled_by(min(batch_size, seconds - first), i => first + i))
+      offsets = List.filled_by(min(batch_size, seconds - first), i => first + i)
+      post_readings(api, id, offsets.filter(second => not is_lost(second)))
     }
+  })
+
+  // A night has 86,399 seconds. It loses 309 to each of 46 dropouts, 9 to the one at its end, and
+  // 900 to the heater.
+  _ = api.request("/studies/{id}/car", web.Request { method: "PUT", body: :json(van) })
+  check_report(api, "/studies/{id}/nights/2025-02-14", `"energy_kwh":218.579,"interruptions":1`)
+  _ = api.request("/studies/{id}/car", web.Request { method: "DELETE" })
+
+  timed("the readings that were lost", () => {
+    lost = List.filled_by(seconds, second => second).filter(is_lost)
+    for offsets in lost.chunks(batch_size) { post_readings(api, id, offsets) }
   })
 
   timed("a batch that is spread over the whole study", () => {
