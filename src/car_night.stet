@@ -1,8 +1,8 @@
 // How one night would have gone for the household's car, whose battery can fill.
 import time { Date }
 import ./car { Car, Stay, gain }
-import ./charger { Charger, is_waiting }
-import ./dropout { sure_draws }
+import ./charger { Charger, fits, is_waiting }
+import ./dropout { fills_in, is_logged_until, sure_draws }
 import ./night {
   Battery, Night, Outcome, count_interruptions, delivered, is_logged, logged_stops, millijoules,
   millijoules_per_watt_hour,
@@ -37,7 +37,25 @@ pub spec fn fits_car(charger: Charger, car: Car, limit: Amps, load: Load, amps: 
     }
 }
 
-// Whether the charger is off until each restart delay is over, and otherwise draws all that fits.
+// Whether a dropout is allowed to hold the car back in interval `at`. One of its phases has lacked
+// a reading that night, and it has lacked a reading or room less than a restart delay ago. So this
+// is never true of a charger with no delay, or of a night with no missing readings.
+spec fn is_in_doubt(
+  settings: Settings,
+  charger: Charger,
+  car: Car,
+  loads: [Load],
+  at: Int,
+) -> Bool {
+  not is_logged_until(car.connected_to(charger), loads, at) and any earlier, load in loads {
+    earlier < at
+      and (at - earlier) * settings.interval_seconds < charger.restart_delay_seconds
+      and not fits_car(charger, car, settings.limit_amps, load, charger.min_amps)
+  }
+}
+
+// Whether the charger is off until each restart delay is over, and otherwise draws all that fits,
+// unless a dropout keeps it off.
 spec fn takes_what_fits(
   settings: Settings,
   charger: Charger,
@@ -50,14 +68,14 @@ spec fn takes_what_fits(
       and if is_waiting(charger, settings.interval_seconds, draws, at) {
         drawn == 0
       } else {
-        every amps: Current {
+        (drawn == 0 and is_in_doubt(settings, charger, car, loads, at)) or every amps: Current {
           if fits_car(charger, car, settings.limit_amps, loads[at], amps) { amps <= drawn }
         }
       }
   }
 }
 
-pub spec fn lacks_reading(settings: Settings, load: Load) -> Bool {
+spec fn lacks_reading(settings: Settings, load: Load) -> Bool {
   any phase in 0..settings.phases { load[phase] is none }
 }
 
@@ -74,15 +92,27 @@ spec fn fills(settings: Settings, charger: Charger, stay: Stay, draws: [Amps]) -
 
 // What the car would draw if it never filled.
 fn offered(settings: Settings, charger: Charger, car: Car, loads: [Load]) -> List<Amps> {
-  claim result.size <= loads.size
-  claim every at in 0..result.size { not lacks_reading(settings, loads[at]) }
-  claim car.max_amps < charger.min_amps
-    or result.size == loads.size
-    or lacks_reading(settings, loads[result.size])
+  claim result.size == if car.max_amps < charger.min_amps { 0 } else { loads.size }
   claim takes_what_fits(settings, charger, car, loads, result)
 
   if car.max_amps < charger.min_amps { return [] }
   limited = Charger { ..car.connected_to(charger), max_amps: min(charger.max_amps, car.max_amps) }
+  prove every load in loads {
+    every amps: Current {
+      fits_car(charger, car, settings.limit_amps, load, amps)
+        == fits(limited, settings.limit_amps, load, amps)
+    }
+  }
+
+  prove every load in loads {
+    limited.room(settings.limit_amps, load) > 0
+      or not fits_car(charger, car, settings.limit_amps, load, charger.min_amps)
+  }
+
+  prove every at in 0..loads.size {
+    is_logged_until(limited, loads, at) == is_logged_until(car.connected_to(charger), loads, at)
+  }
+
   sure_draws(limited, settings.limit_amps, settings.interval_seconds, loads)
 }
 
@@ -116,15 +146,12 @@ fn intervals_to_deliver(
 // What the car draws in each interval, up to the one in which its charging ends for the night.
 fn charging(settings: Settings, charger: Charger, stay: Stay, loads: [Load]) -> List<Amps> {
   claim takes_what_fits(settings, charger, stay.car, loads, result)
+  claim result.is_prefix_of(offered(settings, charger, stay.car, loads))
 
-  // It goes on until the battery is full or a reading is missing, and no longer.
-  claim every at in 0..result.size {
-    not lacks_reading(settings, loads[at]) and not fills(settings, charger, stay, result[..at])
-  }
-
+  // It goes on until the battery is full, and no longer.
+  claim every at in 0..result.size { not fills(settings, charger, stay, result[..at]) }
   claim stay.car.max_amps < charger.min_amps
     or result.size == loads.size
-    or lacks_reading(settings, loads[result.size])
     or fills(settings, charger, stay, result)
 
   var draws = offered(settings, charger, stay.car, loads)
@@ -148,6 +175,15 @@ pub fn car_draws(settings: Settings, charger: Charger, stay: Stay, loads: [Load]
 
   claim every at, amps in result {
     if is_waiting(charger, settings.interval_seconds, result, at) { amps == 0 }
+  }
+
+  // With no delay, it takes all that fits until it's full, whatever other readings are missing.
+  claim if charger.restart_delay_seconds == 0 {
+    every at, drawn in result {
+      (at >= charged.size and fills(settings, charger, stay, charged)) or every amps: Current {
+        if fits_car(charger, stay.car, settings.limit_amps, loads[at], amps) { amps <= drawn }
+      }
+    }
   }
 
   var draws = charging(settings, charger, stay, loads)
@@ -198,32 +234,23 @@ pub fn replay_stay(settings: Settings, charger: Charger, stay: Stay, loads: [Loa
   }
 }
 
-// Whether `later` is the same as `known` in each interval that has all of its readings.
-pub spec fn fills_in(settings: Settings, known: [Load], later: [Load]) -> Bool {
-  later.size == known.size
-    and every at, load in known { lacks_reading(settings, load) or later[at] == load }
-}
-
-// Two replays draw the same for as long as their loads are the same.
-proof fn same_draws(
+proof fn is_offered_no_less(
   settings: Settings,
   charger: Charger,
   car: Car,
   known: [Load],
   later: [Load],
-  some_draws: [Amps],
-  more_draws: [Amps],
-  end: Int,
 ) {
-  require takes_what_fits(settings, charger, car, known, some_draws)
-  require takes_what_fits(settings, charger, car, later, more_draws)
-  require 0 <= end <= some_draws.size <= more_draws.size
-  require every at in 0..end { later[at] == known[at] }
-  claim every at in 0..end { some_draws[at] == more_draws[at] }
-  decreases end
+  require fills_in(known, later) and known.size <= Size.max_items()
+  require offered(settings, charger, car, known) returns _
+  require offered(settings, charger, car, later) returns _
+  claim every at, amps in offered(settings, charger, car, known) {
+    amps <= offered(settings, charger, car, later)[at]
+  }
 
-  if end > 0 {
-    same_draws(settings, charger, car, known, later, some_draws, more_draws, end - 1)
+  if car.max_amps >= charger.min_amps {
+    limited = Charger { ..car.connected_to(charger), max_amps: min(charger.max_amps, car.max_amps) }
+    dropout.draws_no_less(limited, settings.limit_amps, settings.interval_seconds, known, later)
   }
 }
 
@@ -234,7 +261,8 @@ proof fn more_draws_gain_more(
   some_draws: [Amps],
   more_draws: [Amps],
 ) {
-  require some_draws.size <= more_draws.size and some_draws == more_draws[..some_draws.size]
+  require some_draws.size <= more_draws.size
+  require every at, amps in some_draws { amps <= more_draws[at] }
   claim gain(car, watt_hours(settings, charger, car, some_draws))
     <= gain(car, watt_hours(settings, charger, car, more_draws))
 }
@@ -250,7 +278,7 @@ pub proof fn leaves_with_no_less(
   later: [Load],
 ) {
   require fuller.car == stay.car and fuller.arrive_kwh >= stay.arrive_kwh
-  require fills_in(settings, known, later) and known.size <= Size.max_items()
+  require fills_in(known, later) and known.size <= Size.max_items()
   require replay_stay(settings, charger, stay, known) returns _
   require replay_stay(settings, charger, fuller, later) returns _
   claim replay_stay(settings, charger, stay, known).battery is some(shown)
@@ -260,7 +288,7 @@ pub proof fn leaves_with_no_less(
   some_draws = charging(settings, charger, stay, known)
   more_draws = charging(settings, charger, fuller, later)
   if stay.car.max_amps >= charger.min_amps and not fills(settings, charger, fuller, more_draws) {
-    same_draws(settings, charger, stay.car, known, later, some_draws, more_draws, some_draws.size)
+    is_offered_no_less(settings, charger, stay.car, known, later)
     more_draws_gain_more(settings, charger, stay.car, some_draws, more_draws)
   }
 }

@@ -4,33 +4,122 @@
 // still be waiting when `Charger.replay` would have restarted it. A battery mustn't be credited
 // with that time, or a gap could flatter a later night.
 import arrays
-import ./charger { Charger }
-import ./units { Amps, Interval, Load }
+import ./charger { Charger, fits, is_waiting, stops_at }
+import ./units { Amps, Current, Interval, Load }
+
+part dropout_proofs
 
 // The load, if each missing reading turned out to be 0 A.
-fn at_its_lightest(load: Load) -> Load { arrays.map(load, amps => some(amps else 0)) }
+fn at_its_lightest(load: Load) -> Load {
+  claim every phase in 0..3 { result[phase] == some(load[phase] else 0) }
+
+  arrays.map(load, amps => some(amps else 0))
+}
+
+// Whether each of the charger's phases has all of its readings before interval `end`.
+pub spec fn is_logged_until(charger: Charger, loads: [Load], end: Int) -> Bool {
+  every at, load in loads {
+    at >= end or every phase in charger.phases { load[phase - 1] is not none }
+  }
+}
+
+// Whether `later` has each reading that `known` has. It may have anything in place of the others.
+pub spec fn fills_in(known: [Load], later: [Load]) -> Bool {
+  later.size == known.size and every at, load in known {
+    every phase in 0..3 { load[phase] is none or later[at][phase] == load[phase] }
+  }
+}
 
 // The least that the charger draws in each interval, whatever the missing readings turn out to be.
 pub fn sure_draws(charger: Charger, limit: Amps, interval: Interval, loads: [Load]) -> List<Amps> {
+  spec maybe = Possible { charger, limit, interval, loads }
+  claim result.size == loads.size
+  claim maybe.agrees_with(result)
+
+  // It's off unless its current fits on every one of its phases, and until its delay is over.
+  claim every at, amps in result { amps == 0 or fits(charger, limit, loads[at], amps) }
+  claim every at, amps in result {
+    if is_waiting(charger, interval, result, at) { amps == 0 }
+  } by {
+    keeps_its_delay(maybe, result, at)
+  }
+
+  // Until a reading is missing, nothing else holds it back.
+  claim every at, amps in result {
+    if is_logged_until(charger, loads, at) and not is_waiting(charger, interval, result, at) {
+      amps == charger.room(limit, loads[at])
+    }
+  } by {
+    waits_no_longer(maybe, result, at)
+  }
+
+  // After that, it's back by the time that it has had readings and room for a whole delay.
+  claim every at, amps in result {
+    amps == charger.room(limit, loads[at]) or any earlier in 0..at {
+      (at - earlier) * interval < charger.restart_delay_seconds
+        and charger.room(limit, loads[earlier]) == 0
+    }
+  }
+
   var draws = List<Amps>()
 
-  // Each state that the charger could be in: running, free to start, or waiting since one of the
-  // `stops`. Until a reading is missing, it's in just one.
-  var may_be_running = false, may_be_free = true, stops = Deque<Int>()
+  // Each state that the charger could be in: running, free to start, or waiting since one of
+  // `stops[waited_out..]`. Until a reading is missing, it's in just one.
+  var may_be_running = false, may_be_free = true, stops = List<Int>(), waited_out = 0
   for at, load in loads {
-    if stops.first() is some(stop) and (at - stop) * interval >= charger.restart_delay_seconds {
-      _ = stops.pop_front()
+    invariant draws.size == at and maybe.agrees_with(draws)
+    invariant may_be_running == maybe.runs(at - 1)
+    invariant may_be_free == (at == 0 or (maybe.is_free(at - 1) and not maybe.has_room(at - 1)))
+    invariant 0 <= waited_out <= stops.size and maybe.lists_stops(stops, at)
+    invariant every i, stop in stops { (i < waited_out) == (stop < at - maybe.delay()) }
+
+    if stops.get(waited_out) is some(stop)
+        and (at - stop) * interval >= charger.restart_delay_seconds {
+      waited_out += 1
       may_be_free = true
     }
 
+    prove every i, stop in stops { (i < waited_out) == (stop <= at - maybe.delay()) }
+    prove may_be_free == maybe.is_free(at)
+    prove (waited_out < stops.size) == maybe.waits(at)
     room = charger.room(limit, load)
-    draws.push(if stops.is_empty() { room } else { 0 })
+    draws.push(if waited_out < stops.size { 0 } else { room })
 
-    if may_be_running and room == 0 { stops.push_back(at) }
+    if may_be_running and room == 0 { stops.push(at) }
     may_have_room = room > 0 or charger.room(limit, at_its_lightest(load)) > 0
     may_be_running = (may_be_running or may_be_free) and may_have_room
     may_be_free = may_be_free and room == 0
   }
 
   draws
+}
+
+// Posting a missing reading never lowers a draw, whatever the reading is.
+pub proof fn draws_no_less(
+  charger: Charger,
+  limit: Amps,
+  interval: Interval,
+  known: [Load],
+  later: [Load],
+) {
+  require fills_in(known, later) and known.size <= Size.max_items()
+  require sure_draws(charger, limit, interval, known) returns _
+  require sure_draws(charger, limit, interval, later) returns _
+  claim every at in 0..known.size {
+    sure_draws(charger, limit, interval, known)[at]
+      <= sure_draws(charger, limit, interval, later)[at]
+  }
+
+  maybe = Possible { charger, limit, interval, loads: known }
+  narrowed = Possible { ..maybe, loads: later }
+  readings_only_narrow(maybe, narrowed, known.size)
+  prove every at in 0..known.size {
+    if narrowed.waits(at) { maybe.waits(at) }
+  }
+
+  prove every at in 0..known.size {
+    charger.room(limit, known[at]) <= charger.room(limit, later[at])
+  } by {
+    has_no_less_room(charger, limit, known[at], later[at])
+  }
 }

@@ -9,7 +9,7 @@ import server/verbs { Verbs }
 import ./access { Permit }
 import ./calendar { Calendar, NightSpan, Span }
 import ./car { Car, Charge, driven_daily }
-import ./car_night { car_draws, lacks_reading, next_stay, replay_stay }
+import ./car_night { car_draws, next_stay, replay_stay }
 import ./charger { Charger }
 import ./night { Battery, Night, Totals, add_up, replay_night }
 import ./recording { saved_load }
@@ -156,8 +156,8 @@ fn replay_study(
   nights
 }
 
-// A gap never flatters a later night. Take any `later` store that differs only in intervals that
-// lack a reading now: each night that's met now is met there too.
+// A gap never flatters a later night. Take any `later` store that differs only in readings that are
+// missing now: each night that's met now is met there too.
 pub proof fn gaps_never_flatter(
   state: State,
   later: State,
@@ -171,8 +171,10 @@ pub proof fn gaps_never_flatter(
   at: Int,
 ) {
   require every slot: Size {
-    lacks_reading(settings, saved_load(state, permit, slot))
-      or saved_load(later, permit, slot) == saved_load(state, permit, slot)
+    every phase in 0..3 {
+      saved_load(state, permit, slot)[phase] is none
+        or saved_load(later, permit, slot)[phase] == saved_load(state, permit, slot)[phase]
+    }
   }
 
   require are_replays(state, permit, settings, car, past, shown)
