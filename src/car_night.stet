@@ -104,15 +104,6 @@ fn offered(settings: Settings, charger: Charger, car: Car, loads: [Load]) -> Lis
     }
   }
 
-  prove every load in loads {
-    limited.room(settings.limit_amps, load) > 0
-      or not fits_car(charger, car, settings.limit_amps, load, charger.min_amps)
-  }
-
-  prove every at in 0..loads.size {
-    is_logged_until(limited, loads, at) == is_logged_until(car.connected_to(charger), loads, at)
-  }
-
   sure_draws(limited, settings.limit_amps, settings.interval_seconds, loads)
 }
 

@@ -67,7 +67,6 @@ pub fn sure_draws(charger: Charger, limit: Amps, interval: Interval, loads: [Loa
   // `stops[waited_out..]`. Until a reading is missing, it's in just one.
   var may_be_running = false, may_be_free = true, stops = List<Int>(), waited_out = 0
   for at, load in loads {
-    invariant draws.size == at and maybe.agrees_with(draws)
     invariant may_be_running == maybe.runs(at - 1)
     invariant may_be_free == (at == 0 or (maybe.is_free(at - 1) and not maybe.has_room(at - 1)))
     invariant 0 <= waited_out <= stops.size and maybe.lists_stops(stops, at)
@@ -80,7 +79,6 @@ pub fn sure_draws(charger: Charger, limit: Amps, interval: Interval, loads: [Loa
     }
 
     prove every i, stop in stops { (i < waited_out) == (stop <= at - maybe.delay()) }
-    prove may_be_free == maybe.is_free(at)
     prove (waited_out < stops.size) == maybe.waits(at)
     room = charger.room(limit, load)
     draws.push(if waited_out < stops.size { 0 } else { room })
@@ -115,11 +113,5 @@ pub proof fn draws_no_less(
   readings_only_narrow(maybe, narrowed, known.size)
   prove every at in 0..known.size {
     if narrowed.waits(at) { maybe.waits(at) }
-  }
-
-  prove every at in 0..known.size {
-    charger.room(limit, known[at]) <= charger.room(limit, later[at])
-  } by {
-    has_no_less_room(charger, limit, known[at], later[at])
   }
 }

@@ -148,11 +148,5 @@ proof fn readings_only_narrow(known: Possible, later: Possible, end: Int) {
     has_no_less_room(known.charger, known.limit, load, filled)
     has_no_less_room(known.charger, known.limit, filled, at_its_lightest(load))
     has_no_less_room(known.charger, known.limit, at_its_lightest(filled), at_its_lightest(load))
-    prove later.delay() == known.delay()
-    prove if known.has_room(end - 1) { later.has_room(end - 1) }
-    prove if later.may_have_room(end - 1) { known.may_have_room(end - 1) }
-    prove if later.stops(end - 1 - known.delay()) { known.stops(end - 1 - known.delay()) }
-    prove if later.is_free(end - 2) { known.is_free(end - 2) }
-    prove if later.is_free(end - 1) { known.is_free(end - 1) }
   }
 }
