@@ -4,7 +4,8 @@
 - **After a dropout, when does a car's restart delay begin?** At the latest time that the charger could
   have stopped, whatever the missing readings were. Counting from the first missing reading would break
   rule 9. With a delay of two intervals and two readings lost, that would show [16, 0, 0, 16], where the
-  real charger may have drawn only [16, 6, 0, 0]. So the car gets [16, 0, 0, 0].
+  real charger may have drawn only [16, 6, 0, 0]. So the car gets [16, 0, 0, 0]. The cost is that if
+  the house then runs out of room more often than once a delay, the car gets nothing until that ends.
 
 ## Rules that must always hold
 1. The charger never pushes any phase of my supply over the limit, and spare current on one phase

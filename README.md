@@ -68,13 +68,31 @@ call $installer $study/nights/2026-12-01  # from 36 to 40 kWh with 4.445 at the 
 | `driving_kwh` | Seven amounts, Monday first, each 0 to 1,000 |
 
 Amounts have up to three decimals. A night without gaps is then met if the car leaves with enough for
-the next day's driving. On a night with a gap, charging ends at the first missing reading.
+the next day's driving.
 - Both night reports gain `arrive_kwh`, `leave_kwh`, `need_kwh` and `full_at`. That's the end of the
   interval in which the battery filled, the night's start if it arrived full, or else null.
 - The comparison gains `nights_full`, and `shortfall_kwh`, the total that the short nights lacked.
   Nights with gaps add nothing to either.
 - The summary shows none of the car's figures, and its `need_kwh` is null. With `?need_kwh=`, the study
   is replayed with that as every day's driving.
+
+### When the logger drops out
+**Installers: a missing reading only pauses the car,** and only if it's on a phase that the car uses.
+Charging picks up again that same night, after every dropout, however long:
+- **With no restart delay,** or one of up to an interval, it picks up as soon as the readings are back
+  and there's room.
+- **With a longer delay,** it picks up once the charger is sure to be running, whatever the missing
+  readings were. The charger may have stopped at any time in the dropout, so that's usually one delay
+  from the **last** missing reading. With a delay of 5 minutes, and the readings from 18:10:00 to
+  18:11:50 lost, it picks up at 18:16:50.
+- It can be later if the house leaves no room during that wait, since the charger may have run through
+  the dropout and stopped only then. At the latest, it picks up after one whole delay with readings and
+  room. It's sooner if the charger can't have stopped, as when only the night's first reading is lost.
+
+What the car takes afterwards counts like the rest, and carries over to the next night. The pause isn't
+an interruption, but a later stop for lack of room is. The night is still a gap, and adds nothing to the
+comparison's energy, worst night or interruptions. Posting the missing readings never lowers the charge
+that the car leaves with.
 
 ## Routes
 Bodies are JSON, and every field in the examples is required. `limit_amps` is for each phase, and
@@ -112,7 +130,7 @@ with null for a phase that wasn't measured. A 400 names the `field` that's wrong
 - A charger only runs where each phase that it's wired to has a reading, and stays within the limit
   on each of them separately.
 - It's off, or between its minimum and maximum current, and it stays off for its restart delay. At
-  any other time it takes all that fits, until the night or a car's charging ends.
+  any other time it takes all that fits, unless a car is full or is waiting after a dropout.
 - A night's energy and interruptions are those of that replay. The night is a gap exactly when the
   store lacks a reading of any phase. Without a car, it's met exactly when it has no gap and the energy
   covers the need.
@@ -127,7 +145,9 @@ with null for a phase that wasn't measured. A 400 names the `field` that's wrong
 **Proved about a car:**
 - Each phase that it uses stays within the limit while it charges. The current is within both maximums,
   and the charger keeps its minimum and its delay.
-- It takes all that fits until it's full or a reading is missing, and nothing after that.
+- It takes nothing in an interval that lacks a reading for one of its phases, or once it's full.
+- With no restart delay, it takes all that fits in every other interval. With a delay, a dropout on its
+  phases holds it back no longer than until it has had readings and room for one whole delay.
 - The battery is never below nothing or above its size. In a night it gains just `energy_kwh` times the
   efficiency, rounded down, and a night that fills it takes the fewest watt-hours that do. Between
   nights it loses just the next day's driving, or all that it had.
@@ -158,10 +178,12 @@ rows. These are only tested:
 - Parsing a request, signing in, and the end of a key that's replaced or revoked.
 - That each route passes the right caller, settings, car and window to the proved code, and puts each
   result under the right charger, phase and time in its reply.
+- That within that limit, a car waits after a dropout only while some missing readings would have kept
+  the charger off. Every pattern of room, no room and no reading is tried on a night of eight intervals.
 - That one night asked for alone agrees with the list, and that the summary has none of the car's figures.
 - That a crowd's scattered batches don't hold up other loggers.
 
 Every report is compared with a plain model, from request to reply, on random homes with one to three
-phases, with and without a car, and through changes of the clocks. Tests also break each of the store's
-rules, and cover who may use each route, that outsiders can't tell what a house drew, crashes, a full
-disk, callers who act at once, the largest study, and an installer who runs out of room.
+phases, with and without a car, and through dropouts and changes of the clocks. Tests also break each of
+the store's rules, and cover who may use each route, that outsiders can't tell what a house drew, crashes,
+a full disk, callers who act at once, the largest study, and an installer who runs out of room.
