@@ -3,9 +3,8 @@
 // The real charger may have stopped at any time in a dropout, or run right through it, so it may
 // still be waiting when `Charger.replay` would have restarted it. A battery mustn't be credited
 // with that time, or a gap could flatter a later night.
-import arrays
 import ./charger { Charger, fits, is_waiting, stops_at }
-import ./units { Amps, Current, Interval, Load }
+import ./units { Amps, Interval, Load }
 
 part dropout_proofs
 
@@ -13,7 +12,7 @@ part dropout_proofs
 fn at_its_lightest(load: Load) -> Load {
   claim every phase in 0..3 { result[phase] == some(load[phase] else 0) }
 
-  arrays.map(load, amps => some(amps else 0))
+  [some(load[0] else 0), some(load[1] else 0), some(load[2] else 0)]
 }
 
 // Whether each of the charger's phases has all of its readings before interval `end`.
