@@ -127,10 +127,10 @@ with null for a phase that wasn't measured. A 400 names the `field` that's wrong
 
 **Proved about replays and peaks:**
 - Each night is replayed with each charger, beside just the loads that the store holds for it.
-- A charger only runs where each phase that it's wired to has a reading, and stays within the limit
-  on each of them separately.
-- It's off, or between its minimum and maximum current, and it stays off for its restart delay. At
-  any other time it takes all that fits, unless a car is full or is waiting after a dropout.
+- A charger only runs where each phase that it uses has a reading, and stays within the limit on each
+  of them separately. With a car, that may be fewer phases than it's wired to.
+- It's off, or between its minimum and maximum current, and it stays off for its restart delay.
+  Without a car, it takes all that fits at any other time.
 - A night's energy and interruptions are those of that replay. The night is a gap exactly when the
   store lacks a reading of any phase. Without a car, it's met exactly when it has no gap and the energy
   covers the need.
@@ -143,17 +143,19 @@ with null for a phase that wasn't measured. A 400 names the `field` that's wrong
   missing ones are exact.
 
 **Proved about a car:**
-- Each phase that it uses stays within the limit while it charges. The current is within both maximums,
-  and the charger keeps its minimum and its delay.
-- It takes nothing in an interval that lacks a reading for one of its phases, or once it's full.
-- With no restart delay, it takes all that fits in every other interval. With a delay, a dropout on its
-  phases holds it back no longer than until it has had readings and room for one whole delay.
+- It never takes more than its own maximum current. It takes nothing in an interval that lacks a
+  reading for one of its phases, or once it's full.
+- Otherwise it takes all that fits, except during a restart delay, or while it waits after a dropout.
+- With no restart delay, it never waits after a dropout. With one, the wait is over once there have been
+  readings and room for one whole delay without a break. If the house runs out of room more often than
+  that, the car may wait for the rest of the night: **it isn't proved that charging picks up again.**
 - The battery is never below nothing or above its size. In a night it gains just `energy_kwh` times the
   efficiency, rounded down, and a night that fills it takes the fewest watt-hours that do. Between
   nights it loses just the next day's driving, or all that it had.
 - A night is met exactly when it has no gap and the car leaves with its need. The full nights and the
   shortfall are exactly those of the nights without gaps.
-- A night that's met would still be met, whatever the missing readings turn out to be.
+- A night that's met would still be met, whatever the missing readings turn out to be. A short night
+  isn't as sure: a gap on an earlier night can make it short, and add to the shortfall.
 
 **Proved for every route and job,** and also checked on every change: no reading is lost or lowered
 while its study exists, a study's phases and interval never change, and the removal of a deleted
@@ -178,8 +180,8 @@ rows. These are only tested:
 - Parsing a request, signing in, and the end of a key that's replaced or revoked.
 - That each route passes the right caller, settings, car and window to the proved code, and puts each
   result under the right charger, phase and time in its reply.
-- That within that limit, a car waits after a dropout only while some missing readings would have kept
-  the charger off. Every pattern of room, no room and no reading is tried on a night of eight intervals.
+- That after a dropout, a car waits only while the charger might really have been off. Every pattern of
+  room, no room and no reading is tried on a night of eight intervals.
 - That one night asked for alone agrees with the list, and that the summary has none of the car's figures.
 - That a crowd's scattered batches don't hold up other loggers.
 
