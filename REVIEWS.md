@@ -56,3 +56,58 @@ to a charger with a delay of 12 minutes: 0.613 kWh, against at least 19.258.
 - The largest study, with 20 chargers and a dropout every 50 seconds. Each report took under 1.5 s.
   Asking for 24 of the longest nights at once didn't hold up another installer's readings.
 - 1,000 studies with both keys each: the limit, paging, and removing them all with the account.
+
+## 2027-01-08, a second look: storage, memory and crowds
+The program hasn't changed since the review above, so its bug and its questions are still open.
+
+### Bug: a crowd's scattered batches still keep another installer's logger waiting
+**Input.** Every study has 3 phases and intervals of 1 second, in UTC, from 2025-01-01 to 2025-02-15.
+Ann has 1,000 of them, each with a logger's key. Each key posts 8 batches at once, on a connection
+each. A batch has 90 readings of 2 A, which are 10 minutes apart from the study's start. Meanwhile Bo's
+logger posts one reading to his own study every quarter of a second, each on a new connection. The
+server had its default settings, on 4 cores.
+
+| The crowd | Bo's longest wait |
+|-|-|
+| **As above, in three runs** | **11.2, 13.6 and 13.3 s**, with medians of 3.3 to 4.7 s |
+| The same, but with each batch's readings 1 second apart | 0.5 s |
+| The same 8,000 scattered batches, all from one key | 0.02 s |
+| One scattered batch each from 500 keys | 0.006 s |
+| The same from 2,000 keys, in several accounts | 0.9 to 2.1 s |
+| The same from 8,000 keys | 10.8 to 13.1 s |
+
+**The right answer.** Bo waits no longer than he does beside as many ordinary batches. Rule 7 says that
+a logger "isn't kept waiting by a crowd's scattered batches, however many keys or accounts they have".
+
+**What the program did.** Bo's wait grew with the crowd, which one stranger's account is enough to make.
+His readings were all accepted in the end, so this takes a deliberate flood, and loses nothing that's
+been acknowledged. The crowd in test/crowd.stet is 40, which is too small to show it.
+
+### For the owner to decide
+1. **Is open sign-up still acceptable, if a full server also fails existing studies?** README.md warns
+   only that nobody can then add a study or a charger. With `STET_MEMORY=1G`, 32 accounts filled it. An
+   earlier installer's peaks, on a 46-day study, then got 503 even after a restart, and so did up to 123
+   of a logger's 299 batches. With 256M it took 8 accounts, and once the logger had carried on posting,
+   its peaks, comparison, single night and summary all got 503. Logging in and deleting a study got 507.
+2. **What should an installer do about a stolen password?** No route changes a password or ends another
+   session, and logging out ends only the caller's. A second session could still read a study, and delete
+   it. The only cure is to delete the account, with all of its readings.
+3. **Should a night on which the car arrived full count as the worst?** It makes the better charger look
+   worse. Take the ticket's study and car, with `start_kwh` 29 and no driving. A 16 A charger fills the car
+   on the first night, and has a `worst_night_kwh` of 0. A 6 A one takes three nights, and has 2.72.
+
+### What was tried, with no other bug found
+- An installer's whole room of 60 million readings, which took about 900 MB of disk and under 70 MB of
+  memory. The next batches got 409. Deleting the account removed them all, through four kills.
+- Each of the store's files cut short, emptied, removed, half zeroed, or with a bit flipped. The server
+  refused to start, answered 500, or gave the same reports. It never gave a wrong one.
+- Writes that fail, by a limit on file size, in place of a really full disk. Batches got 507 until it was
+  lifted, and after a kill, just the acknowledged readings were there.
+- Data saved by the build from before cars, which gave the same reports. Going back to that build is
+  refused, as is a second server on the same data. A data folder behind a link works.
+- 40 of the largest reports at once, with as little as 256 MB, and 1,000 homeowners' summaries at once.
+  Neither held up a logger. With 512 MB or less, a report can get 507, where NOTES.md says 429 or 503.
+- Posting readings, changing the limit and deleting the study during a long report, which was unaffected.
+- An idempotency key reused for other readings or another study, JSON fields sent twice, leap seconds,
+  and a key replaced 300 times. No token, key or password was in the log or the store's files.
+- A night that ends while it's watched, readings just either side of 5 minutes ahead, and README.md's examples.
