@@ -44,11 +44,11 @@ fn key_for(installer: TestClient, path: Str, holder: Str) -> TestClient {
   as_user("{installer.name}-{holder}").with_header("authorization", "Bearer {key}")
 }
 
-// A body with a reading every 15 minutes from `first`. Each of `loads` is like "5,0,null".
-fn batch(first: Str, loads: [Str]) -> Text {
+// A body with evenly spaced readings from `first`. Each of `loads` is like "5,0,null".
+fn batch(first: Str, loads: [Str], apart: Duration = 15m) -> Text {
   var readings = List<Text>()
   for index, load in loads {
-    readings.push("\{\"at\":\"{moment(first) + 15m * index}\",\"amps\":[{load}]}")
+    readings.push("\{\"at\":\"{moment(first) + apart * index}\",\"amps\":[{load}]}")
   }
 
   "\{\"readings\":[{readings.join(",")}]}"
@@ -688,6 +688,71 @@ test "a car waits out the restart delay after a dropout" with scenarios {
     path = car_study(ann, half_full(), one_dropout, delay: 1_800)
     expect thursday_log(ann, path) == "gap: 16 0 0 16 A, 5.520 kWh, 0 interrupted"
     expect battery_log(ann, path)[0] == "20.000 to 25.520 for 8.000: gap, full at null"
+
+    late = car_study(ann, half_full(), [no_reading, "2,2,2", "2,2,2", "2,2,2"], delay: 1_800)
+    expect thursday_log(ann, late) == "gap: 0 16 16 16 A, 8.280 kWh, 0 interrupted"
+  })
+}
+
+test "one lost reading doesn't end the night's charging beside a heater" with scenarios {
+  with_server(() => {
+    ann = sign_up("ann")
+    path = new_study(ann, study.Settings {
+      ..home(),
+      phases: 1,
+      interval_seconds: 10,
+      first_day: samples.date("2026-12-03"),
+      last_day: samples.date("2026-12-05"),
+      plug_in: samples.clock("18:00"),
+      leave: samples.clock("07:00"),
+    })
+
+    _ = new_charger(ann, path, Charger { ..wallbox(), max_amps: 16, restart_delay_seconds: 300 })
+    set_car(ann, path, CarFields {
+      ..hatchback(),
+      battery_kwh: 80,
+      start_kwh: 5,
+      phases: 1,
+      driving_kwh: [5, 5, 5, 5, 8, 60, 4],
+    })
+
+    // From 18:12, the heater runs for the first 30 seconds of every 4 minutes. 18:10:00 is lost.
+    friday = List.filled(13 * 360, "2"[..])
+    var thursday = copy friday
+    for at in 72..thursday.size {
+      if at % 24 < 3 { thursday[at] = "22" }
+    }
+
+    thursday[60] = "null"
+    for (evening, loads) in [("03", thursday), ("04", friday)] {
+      for hour in 0..13 {
+        first = moment("2026-12-{evening}T18:00:00Z") + 1h * hour
+        body = batch("{first}", loads[hour * 360..(hour + 1) * 360], apart: 10s)
+        expect ann.post("{path}/readings", body).status() == 204
+      }
+    }
+
+    night = ann.get("{path}/nights/2026-12-03")
+    expect night.text_at("chargers.0.outcome") == "gap"
+    expect night.json_at("chargers.0.energy_kwh") == "18.154"
+    expect night.int_at("chargers.0.interruptions") == 96
+    expect battery_log(ann, path)[1] == "15.154 to 62.994 for 60.000: met, full at null"
+    expect ann.get("{path}/comparison").json_at("chargers.0.shortfall_kwh") == "0.000"
+  })
+}
+
+test "with one lost reading, a car follows the charger's worst course" with scenarios {
+  (posted, energy) = each((2, "8.280"[..]), (19, "6.555"[..]), (24, "8.280"[..]))
+  with_server(() => {
+    ann = sign_up("ann")
+    path = car_study(ann, half_full(), [], delay: 1_800)
+    _ = ann.patch(path, `{"plug_in":"22:00"}`)
+    loads = ["2,2,2", "null,2,2", "24,2,2", "2,2,2", "24,2,2", "2,2,2", "24,2,2", "2,2,2"]
+    _ = ann.post("{path}/readings", batch("2026-12-03T22:00:00Z", loads))
+    expect thursday_log(ann, path) == "gap: 16 0 0 0 0 16 0 0 A, 5.520 kWh, 1 interrupted"
+
+    _ = ann.post("{path}/readings", batch("2026-12-03T22:15:00Z", ["{posted},2,2"]))
+    expect ann.get("{path}/nights/2026-12-03").json_at("chargers.0.energy_kwh") == energy
   })
 }
 
