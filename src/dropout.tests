@@ -50,3 +50,28 @@ test "on every short night, each draw is the least that any of the missing readi
       == List.filled_by(8, at => possible.map(draws => draws[at]).min())
   }
 }
+
+test "on every short night, a car gets the least that a real charger offers outside the pauses" {
+  set_time_limit(120s)
+  charger = Charger { ..wallbox(), restart_delay_seconds: each(0, 60, 61, 180, 240, 86_400) }
+  for house in combinations(List.filled(8, [-1, 10, 39])) {
+    // A tie goes to the first of these, so to the one that's off where they first differ.
+    courses = combinations(house.map(amps => if amps == -1 { [39, 34] } else { [amps] }))
+      .map(real => charger.replay(40, 60, on_phase_one(real)))
+    hidden_stops = List.filled_by(7, at => at + 1).filter(at => {
+      house[at] == -1 and courses.any(draws => draws[at - 1] > 0 and draws[at] == 0)
+    })
+
+    is_paused = List.filled_by(8, at => {
+      house[at] == -1
+        or hidden_stops.any(stop => 0 <= (at - stop) * 60 < charger.restart_delay_seconds)
+    })
+
+    offers = courses.map(draws => {
+      List.filled_by(8, at => if is_paused[at] { Amps(0) } else { draws[at] })
+    })
+
+    expect sure_draws(charger, 40, 60, on_phase_one(house))
+      == offers.min_by(draws => draws.sum(amps => amps.units))
+  }
+}
