@@ -1,17 +1,13 @@
 # Notes
 
 ## Open questions
-- **After a dropout, when does a car's restart delay begin?** At the latest time that the charger could
-  have stopped, whatever the missing readings were. Counting from the first missing reading would break
-  rule 9. With a delay of two intervals and two readings lost, that would show [16, 0, 0, 16], where the
-  real charger may have drawn only [16, 6, 0, 0]. So the car gets [16, 0, 0, 0]. The cost is that if
-  the house then runs out of room more often than once a delay, the car gets nothing until that ends.
+None.
 
 ## Rules that must always hold
 1. The charger never pushes any phase of my supply over the limit, and spare current on one phase
-   never makes up for another. That holds with any car.
+   never makes up for another. That holds with any car, and on nights with gaps.
 2. The charger never runs below its minimum current or above its maximum, and never restarts before
-   its delay is over. That holds with any car too.
+   its delay is over. That too holds with any car, and on nights with gaps.
 3. A night with a gap in the log is never counted as one that met my driving needs.
 4. A peak is never missed because it straddles the hour.
 5. A load that the logger was told is saved is never lost or lowered, until I delete the study.
@@ -21,8 +17,8 @@
 7. My logger isn't kept waiting by a crowd's scattered batches, however many keys or accounts they have.
 8. My car's battery never holds less than nothing or more than its size, and changes only by what was
    charged and driven.
-9. A gap never flatters a later night: a night that's met would still be met, whatever the missing
-   readings turn out to be.
+9. Posting a missing reading never lowers the charge that my car leaves with, on that night or a later
+   one. So a night that's met would still be met, whatever the missing readings turn out to be.
 10. With no restart delay, my car takes all that fits in every interval that has readings for its
     phases, until it's full.
 11. The way that a car waits after a dropout changes no answer of a study that has no car, or no missing
@@ -42,6 +38,8 @@
 - Issuing a key needs no password, and keys don't expire. One that's issued with a stolen session works
   until the installer replaces or revokes it.
 - A battery's gain is worked out from the night's `energy_kwh` as it's shown, in whole watt-hours.
+- After a dropout, a car pauses and then follows its charger's worst course, as README.md describes. So
+  one interval's current needn't be certain, but the charge that it leaves with is never overstated.
 
 ### With a car
 - Each charger has its own battery, which holds `start_kwh` before the night of `first_day`, even if
@@ -55,8 +53,8 @@
 - That stop isn't an interruption, and nor is anything later that night.
 - A missing reading on a phase that the car uses pauses its charging, and one on any other phase doesn't.
   Either makes the night a gap, even if the battery was already full.
-- After a dropout, the car charges in just the intervals in which the charger would be running whatever
-  the missing readings were. What it charges then counts like the rest, and carries over.
+- Of two worst courses that offer the same energy, the car follows the one in which the charger is off at
+  the first missing reading where they differ.
 - The pause isn't an interruption, even if another phase lacks room during it. Once the car is charging
   again, a stop for lack of room is one.
 - A night's need is the `driving_kwh` of the day after its date. A night without gaps is met if the car

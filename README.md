@@ -78,21 +78,24 @@ the next day's driving.
 
 ### When the logger drops out
 **Installers: a missing reading only pauses the car,** and only if it's on a phase that the car uses.
-Charging picks up again that same night, after every dropout, however long:
-- **With no restart delay,** or one of up to an interval, it picks up as soon as the readings are back
-  and there's room.
-- **With a longer delay,** it picks up once the charger is sure to be running, whatever the missing
-  readings were. The charger may have stopped at any time in the dropout, so that's usually one delay
-  from the **last** missing reading. With a delay of 5 minutes, and the readings from 18:10:00 to
-  18:11:50 lost, it picks up at 18:16:50.
-- It can be later if the house leaves no room during that wait, since the charger may have run through
-  the dropout and stopped only then. At the latest, it picks up after one whole delay with readings and
-  room. It's sooner if the charger can't have stopped, as when only the night's first reading is lost.
+The log can't say what the charger did, so this is what's shown:
+- **The pause.** The car takes nothing while a reading is missing, nor for one restart delay from any
+  missing reading at which the charger could have stopped. That's usually the **last** one. With a delay
+  of 5 minutes, and the readings from 18:10:00 to 18:11:50 lost, the pause ends at 18:16:50. There's no
+  delay if the charger can't have stopped, as when only the night's first reading is lost.
+- **The rest of the night.** The car follows one course that the charger could really have taken, for
+  some values of the missing readings. It's the one that offers the least energy outside the pauses,
+  over the whole night, as if the battery never filled.
+
+**The limit of that rule: after a dropout, `amps` shows one possible course, and not what surely
+happened.** The real charger may have been off where it shows a current, or running where it shows none.
+The night's figures are those of the `amps` shown, so its interruptions and `full_at` can move either
+way once the readings are posted. But the charge that the car leaves with is never overstated.
 
 What the car takes afterwards counts like the rest, and carries over to the next night. The pause isn't
 an interruption, but a later stop for lack of room is. The night is still a gap, and adds nothing to the
-comparison's energy, worst night or interruptions. Posting the missing readings never lowers the charge
-that the car leaves with.
+comparison's energy, worst night or interruptions. Posting a missing reading never lowers the charge
+that the car leaves with, on that night or a later one.
 
 ## Routes
 Bodies are JSON, and every field in the examples is required. `limit_amps` is for each phase, and

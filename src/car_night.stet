@@ -2,7 +2,7 @@
 import time { Date }
 import ./car { Car, Stay, gain }
 import ./charger { Charger, fits, is_waiting }
-import ./dropout { fills_in, is_logged_until, sure_draws }
+import ./dropout { fills_in, is_logged_until, cautious_draws }
 import ./night {
   Battery, Night, Outcome, count_interruptions, delivered, is_logged, logged_stops, millijoules,
   millijoules_per_watt_hour,
@@ -104,7 +104,7 @@ fn offered(settings: Settings, charger: Charger, car: Car, loads: [Load]) -> Lis
     }
   }
 
-  sure_draws(limited, settings.limit_amps, settings.interval_seconds, loads)
+  cautious_draws(limited, settings.limit_amps, settings.interval_seconds, loads)
 }
 
 // How many of the draws it takes to deliver `wanted`, or all of them if they never do.

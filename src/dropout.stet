@@ -1,9 +1,12 @@
-// What a charger is sure to have drawn when some readings are missing.
+// What a car is credited with when some readings are missing.
 //
-// The real charger may have stopped at any time in a dropout, or run right through it, so it may
-// still be waiting when `Charger.replay` would have restarted it. A battery mustn't be credited
-// with that time, or a gap could flatter a later night.
+// The real charger may have stopped at any time in a dropout, or run right through it, and that
+// can shift each of its later stops. So the car pauses for the dropout, and otherwise follows the
+// worst course that the charger could have taken, or a gap could flatter a later night.
 import ./charger { Charger, fits, is_waiting, stops_at }
+import ./course {
+  Step, Wait, is_course, is_delayed, is_worst_course, offer_at, offer_from, turns_off, worst_course,
+}
 import ./units { Amps, Interval, Load }
 
 part dropout_proofs
@@ -13,6 +16,16 @@ fn at_its_lightest(load: Load) -> Load {
   claim every phase in 0..3 { result[phase] == some(load[phase] else 0) }
 
   [some(load[0] else 0), some(load[1] else 0), some(load[2] else 0)]
+}
+
+fn lacks_reading(charger: Charger, load: Load) -> Bool {
+  claim result == any phase in charger.phases { load[phase - 1] is none }
+
+  charger.phases.any(phase => load[phase - 1] is none)
+}
+
+fn wait_after_stop(charger: Charger, interval: Interval) -> Wait {
+  max(charger.restart_delay_seconds.ceil_div(interval), 1)
 }
 
 // Whether each of the charger's phases has all of its readings before interval `end`.
@@ -29,8 +42,53 @@ pub spec fn fills_in(known: [Load], later: [Load]) -> Bool {
   }
 }
 
-// The least that the charger draws in each interval, whatever the missing readings turn out to be.
-pub fn sure_draws(charger: Charger, limit: Amps, interval: Interval, loads: [Load]) -> List<Amps> {
+// Whether each interval has room, and how much of it counts. None does during a pause.
+fn survey(charger: Charger, limit: Amps, interval: Interval, loads: [Load]) -> List<Step> {
+  spec maybe = Possible { charger, limit, interval, loads }
+
+  wait = wait_after_stop(charger, interval)
+  var steps = List<Step>(), paused_until = 0
+  steps.reserve(loads.size)
+
+  // Each state that the charger could be in: running, free to start, or waiting since one of
+  // `stops[waited_out..]`. Until a reading is missing, it's in just one.
+  var may_be_running = false, may_be_free = true, stops = List<Int>(), waited_out = 0
+  for at, load in loads {
+    invariant may_be_running == maybe.runs(at - 1)
+    invariant may_be_free == (at == 0 or (maybe.is_free(at - 1) and not maybe.has_room(at - 1)))
+    invariant 0 <= waited_out <= stops.size and maybe.lists_stops(stops, at)
+    invariant every i, stop in stops { (i < waited_out) == (stop < at - maybe.delay()) }
+
+    if stops.get(waited_out) is some(stop) and at - stop >= wait {
+      waited_out += 1
+      may_be_free = true
+    }
+
+    prove every i, stop in stops { (i < waited_out) == (stop <= at - maybe.delay()) }
+    room = charger.room(limit, load)
+    is_missing = room == 0 and lacks_reading(charger, load)
+    is_unknown = is_missing and charger.room(limit, at_its_lightest(load)) > 0
+    if may_be_running and is_missing { paused_until = at + wait }
+    steps.push(Step {
+      has_room: if is_unknown { none } else { room > 0 },
+      offer: if at < paused_until { 0 } else { room },
+    })
+
+    if may_be_running and room == 0 { stops.push(at) }
+    may_be_running = (may_be_running or may_be_free) and (room > 0 or is_unknown)
+    may_be_free = may_be_free and room == 0
+  }
+
+  steps
+}
+
+// What the charger draws in each interval of its worst course, apart from the pauses.
+pub fn cautious_draws(
+  charger: Charger,
+  limit: Amps,
+  interval: Interval,
+  loads: [Load],
+) -> List<Amps> {
   spec maybe = Possible { charger, limit, interval, loads }
   claim result.size == loads.size
   claim maybe.agrees_with(result)
@@ -60,35 +118,14 @@ pub fn sure_draws(charger: Charger, limit: Amps, interval: Interval, loads: [Loa
     }
   }
 
-  var draws = List<Amps>()
-
-  // Each state that the charger could be in: running, free to start, or waiting since one of
-  // `stops[waited_out..]`. Until a reading is missing, it's in just one.
-  var may_be_running = false, may_be_free = true, stops = List<Int>(), waited_out = 0
-  for at, load in loads {
-    invariant may_be_running == maybe.runs(at - 1)
-    invariant may_be_free == (at == 0 or (maybe.is_free(at - 1) and not maybe.has_room(at - 1)))
-    invariant 0 <= waited_out <= stops.size and maybe.lists_stops(stops, at)
-    invariant every i, stop in stops { (i < waited_out) == (stop < at - maybe.delay()) }
-
-    if stops.get(waited_out) is some(stop)
-        and (at - stop) * interval >= charger.restart_delay_seconds {
-      waited_out += 1
-      may_be_free = true
-    }
-
-    prove every i, stop in stops { (i < waited_out) == (stop <= at - maybe.delay()) }
-    prove (waited_out < stops.size) == maybe.waits(at)
-    room = charger.room(limit, load)
-    draws.push(if waited_out < stops.size { 0 } else { room })
-
-    if may_be_running and room == 0 { stops.push(at) }
-    may_have_room = room > 0 or charger.room(limit, at_its_lightest(load)) > 0
-    may_be_running = (may_be_running or may_be_free) and may_have_room
-    may_be_free = may_be_free and room == 0
+  // Most nights have just one course, and this finds it sooner.
+  if not loads.any(load => lacks_reading(charger, load)) {
+    return charger.replay(limit, interval, loads)
   }
 
-  draws
+  steps = survey(charger, limit, interval, loads)
+  worst = worst_course(steps, wait_after_stop(charger, interval))
+  List.filled_by(steps.size, at => if worst[at] { steps[at].offer } else { 0 })
 }
 
 // Posting a missing reading never lowers a draw, whatever the reading is.
@@ -100,11 +137,11 @@ pub proof fn draws_no_less(
   later: [Load],
 ) {
   require fills_in(known, later) and known.size <= Size.max_items()
-  require sure_draws(charger, limit, interval, known) returns _
-  require sure_draws(charger, limit, interval, later) returns _
+  require cautious_draws(charger, limit, interval, known) returns _
+  require cautious_draws(charger, limit, interval, later) returns _
   claim every at in 0..known.size {
-    sure_draws(charger, limit, interval, known)[at]
-      <= sure_draws(charger, limit, interval, later)[at]
+    cautious_draws(charger, limit, interval, known)[at]
+      <= cautious_draws(charger, limit, interval, later)[at]
   }
 
   maybe = Possible { charger, limit, interval, loads: known }

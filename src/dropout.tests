@@ -4,7 +4,7 @@ import ./samples { on_phase_one, wallbox }
 // Replays minutes under a limit of 40 A, where 39 A leaves no room, and -1 is a missing reading.
 fn with_delay(seconds: Delay, house: [Int]) -> List<Int> {
   charger = Charger { ..wallbox(), restart_delay_seconds: seconds }
-  sure_draws(charger, 40, 60, on_phase_one(house)).map(amps => amps.to_int(:down))
+  cautious_draws(charger, 40, 60, on_phase_one(house)).map(amps => amps.to_int(:down))
 }
 
 test "with a delay of up to one reading, charging picks up as soon as the readings are back" {
@@ -31,24 +31,23 @@ test "a charger that may have run through a dropout may stop at the next lack of
 
 test "a phase with no room shows that the charger was off, even while another isn't logged" {
   charger = Charger { ..wallbox(), phases: [1, 2], restart_delay_seconds: 120 }
-  expect sure_draws(charger, 40, 60, [[0, 0, 0], [39, none, 0], [39, none, 0], [0, 0, none]])
+  expect cautious_draws(charger, 40, 60, [[0, 0, 0], [39, none, 0], [39, none, 0], [0, 0, none]])
     == [32, 0, 0, 32]
+}
+
+test "the worst course is the one with the least energy, and not the fewest intervals" {
+  expect with_delay(120, [0, -1, 39, 34, 39, 0, 39, 34]) == [32, 0, 0, 6, 0, 0, 0, 6]
+  expect with_delay(120, [0, -1, 39, 34, 39, 29, 39, 34]) == [32, 0, 0, 0, 0, 11, 0, 0]
+}
+
+test "a tie goes to the course that the missing reading stopped" {
+  expect with_delay(120, [0, -1, 39, 34, 39, 28, 39, 34]) == [32, 0, 0, 6, 0, 0, 0, 6]
 }
 
 // Every way to pick one item from each of these lists.
 fn combinations(choices: [List<Int>]) -> List<List<Int>> {
   last = choices.last() else return [[]]
   combinations(choices[..choices.size - 1]).flat_map(earlier => last.map(item => earlier + [item]))
-}
-
-test "on every short night, each draw is the least that any of the missing readings would give" {
-  charger = Charger { ..wallbox(), restart_delay_seconds: each(0, 60, 61, 180, 240, 86_400) }
-  for house in combinations(List.filled(8, [-1, 10, 39])) {
-    possible = combinations(house.map(amps => if amps == -1 { [34, 39] } else { [amps] }))
-      .map(real => charger.replay(40, 60, on_phase_one(real)))
-    expect sure_draws(charger, 40, 60, on_phase_one(house)).map(amps => some(amps))
-      == List.filled_by(8, at => possible.map(draws => draws[at]).min())
-  }
 }
 
 test "on every short night, a car gets the least that a real charger offers outside the pauses" {
@@ -71,7 +70,7 @@ test "on every short night, a car gets the least that a real charger offers outs
       List.filled_by(8, at => if is_paused[at] { Amps(0) } else { draws[at] })
     })
 
-    expect sure_draws(charger, 40, 60, on_phase_one(house))
+    expect cautious_draws(charger, 40, 60, on_phase_one(house))
       == offers.min_by(draws => draws.sum(amps => amps.units))
   }
 }

@@ -1,4 +1,4 @@
-// The states that a charger could be in, and why `sure_draws` keeps its claims.
+// The states that a charger could be in, and why `cautious_draws` keeps its claims.
 part of dropout
 
 // `runs`, `stops`, `is_free` and `waits` each say what the charger may do in an interval, given

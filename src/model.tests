@@ -86,36 +86,56 @@ pub fn charge(home: Home, box: Box, loads: [List<Thousandths?>]) -> Night {
 
 data BoxState { is_on: Bool, seconds_to_wait: Int }
 
-// Takes each state that the charger could be in through one interval, with the missing readings at
-// their lowest and at their highest. Returns the least that it draws in any of them.
-fn least_current(
-  home: Home,
-  box: Box,
-  load: [Thousandths?],
-  edit states: Set<BoxState>,
-) -> Thousandths {
-  var least = box.max_amps
-  for state in replace(edit states, Set()) {
-    for guess in [0, 1_000] {
-      guessed = load.map(house => some(house else Thousandths(guess)))
-      amps: Thousandths = if state.seconds_to_wait > 0 {
-        0
-      } else {
-        highest_current(box, home.limit, guessed)
-      }
+// One way that the night could have gone so far, and what the car would have taken.
+data Course { is_on: List<Bool> = [], draws: List<Thousandths> = [] }
 
-      wait = if state.is_on and amps == 0 {
-        box.restart_delay_seconds
-      } else {
-        state.seconds_to_wait
-      }
+// A tie goes to the one that's off where they first differ.
+fn Course.is_worse_than(self, other: Course) -> Bool {
+  if @draws.sum() == other.draws.sum() { return @is_on < other.is_on }
+  @draws.sum() < other.draws.sum()
+}
 
-      states.add(BoxState { is_on: amps > 0, seconds_to_wait: max(wait - home.interval, 0) })
-      least = min(least, amps)
+// Keeps the worst way into each state that the charger could be in, with the missing readings at
+// their lowest and at their highest.
+fn worst_draws(home: Home, box: Box, loads: [List<Thousandths?>]) -> List<Thousandths> {
+  var courses = Map.of_pairs([(BoxState { is_on: false, seconds_to_wait: 0 }, Course {})])
+  var seconds_paused = 0
+  for load in loads {
+    is_missing = box.phases.any(phase => load[phase - 1] is none)
+    if is_missing and courses.any((state, _) => state.is_on) {
+      seconds_paused = box.restart_delay_seconds
     }
+
+    for state, course in replace(edit courses, Map()) {
+      for guess in [0, 1_000] {
+        guessed = load.map(house => some(house else Thousandths(guess)))
+        amps: Thousandths = if state.seconds_to_wait > 0 {
+          0
+        } else {
+          highest_current(box, home.limit, guessed)
+        }
+
+        wait = if state.is_on and amps == 0 {
+          box.restart_delay_seconds
+        } else {
+          state.seconds_to_wait
+        }
+
+        var longer = copy course
+        longer.is_on.push(amps > 0)
+        longer.draws.push(if is_missing or seconds_paused > 0 { 0 } else { amps })
+        next = BoxState { is_on: amps > 0, seconds_to_wait: max(wait - home.interval, 0) }
+        if courses.get(next) is some(other) and other.is_worse_than(longer) { continue }
+        courses[next] = longer
+      }
+    }
+
+    seconds_paused -= home.interval
   }
 
-  least
+  var ranked = courses.values()
+  ranked.sort_with((one, other) => one.is_worse_than(other))
+  ranked[0].draws
 }
 
 // Night `number` for a car. It meters one watt-hour at a time, and then takes the next day's
@@ -136,15 +156,10 @@ pub fn charge_and_drive(
   var full_at: Int? = if battery == car.battery_kwh { now } else { none }
   var draws = List<Thousandths>(), millijoules = 0, watt_hours = 0
   var interruptions = 0, missing_readings = 0, was_on = false
-  var states = Set.of([BoxState { is_on: false, seconds_to_wait: 0 }])
-  for load in loads {
+  offered = worst_draws(home, used, loads)
+  for at, load in loads {
     if load.has(none) { missing_readings += 1 }
-    amps: Thousandths = if full_at is none {
-      least_current(home, used, load, edit states)
-    } else {
-      0
-    }
-
+    amps: Thousandths = if full_at is none { offered[at] } else { 0 }
     is_paused = used.phases.any(phase => load[phase - 1] is none)
     if was_on and amps == 0 and full_at is none and not is_paused { interruptions += 1 }
 

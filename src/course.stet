@@ -1,0 +1,98 @@
+// A course says whether a charger is on in each interval of a night. Missing readings allow many,
+// and this finds the one that offers the least.
+import ./units { Amps }
+
+part course_proofs
+
+// What's known of one interval.
+pub data Step {
+  has_room: Bool?,  // none if that depends on a missing reading
+  offer: Amps,      // what counts if the charger is on
+}
+
+// The intervals from a stop until the charger may start again.
+pub type Wait = Int where 1 <= it <= 86_400
+
+pub spec fn turns_off(course: [Bool], at: Int) -> Bool {
+  0 < at < course.size and course[at - 1] and not course[at]
+}
+
+pub spec fn is_delayed(course: [Bool], wait: Int, at: Int) -> Bool {
+  any stop in 0..at { turns_off(course, stop) and at - stop < wait }
+}
+
+// Whether it's off during each restart delay, and otherwise on just when there's room.
+pub spec fn keeps_to(steps: [Step], wait: Int, course: [Bool]) -> Bool {
+  course.size <= steps.size and every at, is_on in course {
+    if is_delayed(course, wait, at) { not is_on } else { steps[at].has_room != some(not is_on) }
+  }
+}
+
+pub spec fn is_course(steps: [Step], wait: Int, course: [Bool]) -> Bool {
+  course.size == steps.size and keeps_to(steps, wait, course)
+}
+
+pub spec fn offer_at(steps: [Step], course: [Bool], at: Int) -> Int {
+  if 0 <= at < steps.size and at < course.size and course[at] { steps[at].offer.units } else { 0 }
+}
+
+// The milliamps that a course offers from interval `start` on.
+pub spec fn offer_from(steps: [Step], course: [Bool], start: Int) -> Int {
+  range_list(start, steps.size).sum(at => offer_at(steps, course, at))
+}
+
+pub spec fn is_worst_course(steps: [Step], wait: Int, course: [Bool]) -> Bool {
+  is_course(steps, wait, course) and every other: List<Bool> {
+    if is_course(steps, wait, other) { offer_from(steps, course, 0) <= offer_from(steps, other, 0) }
+  }
+}
+
+// The fewest milliamps that the rest of the night can offer, if the charger is running as an
+// interval begins, and if it's off but free to start.
+data Least { if_running: Int, if_free: Int }
+
+// That for each interval, and then for the night's end.
+fn least_to_come(steps: [Step], wait: Wait) -> List<Least> {
+  claim result.size == steps.size + 1
+  claim every at, least in result { least.is_from(steps, wait, at) }
+
+  var least = List.filled(steps.size + 1, Least { if_running: 0, if_free: 0 })
+  for at, step in reverse steps {
+    invariant least.size == steps.size + 1
+    invariant every i in at..least.size { least[i].is_from(steps, wait, i) }
+
+    on = step.offer.units + least[at + 1].if_running
+    stopping = least[min(at + wait, steps.size)].if_free
+    staying_off = least[at + 1].if_free
+    least[at] = match step.has_room {
+      some(true) => Least { if_running: on, if_free: on }
+      some(false) => Least { if_running: stopping, if_free: staying_off }
+      none => Least { if_running: min(on, stopping), if_free: min(on, staying_off) }
+    }
+  }
+
+  least
+}
+
+// Of two courses that offer the same, this is the one that's off where they first differ.
+pub fn worst_course(steps: [Step], wait: Wait) -> List<Bool> {
+  claim is_worst_course(steps, wait, result)
+
+  least = least_to_come(steps, wait)
+  var course = List<Bool>(), was_on = false, free_at = 0
+  course.reserve(steps.size)
+  for at, step in steps {
+    if at < free_at {
+      course.push(false)
+      continue
+    }
+
+    next_chance = min(at + if was_on { wait } else { 1 }, steps.size)
+    was_on =
+      step.has_room else (step.offer.units + least[at + 1].if_running < least[next_chance].if_free)
+    if not was_on { free_at = next_chance }
+    course.push(was_on)
+  }
+
+  course
+}
