@@ -148,17 +148,18 @@ with null for a phase that wasn't measured. A 400 names the `field` that's wrong
 **Proved about a car:**
 - It never takes more than its own maximum current. It takes nothing in an interval that lacks a
   reading for one of its phases, or once it's full.
-- Otherwise it takes all that fits, except during a restart delay, or while it waits after a dropout.
-- With no restart delay, it never waits after a dropout. With one, the wait is over once there have been
-  readings and room for one whole delay without a break. If the house runs out of room more often than
-  that, the car may wait for the rest of the night: **it isn't proved that charging picks up again.**
+- Until it's full, it takes nothing in a pause, and otherwise all that fits in one course that the log
+  allows. No such course offers less outside the pauses.
+- So until a reading is missing, it takes all that fits, except during a restart delay. With no delay,
+  that holds all night. What's shown keeps to the limit, the minimum and the delay on gap nights too.
 - The battery is never below nothing or above its size. In a night it gains just `energy_kwh` times the
   efficiency, rounded down, and a night that fills it takes the fewest watt-hours that do. Between
   nights it loses just the next day's driving, or all that it had.
 - A night is met exactly when it has no gap and the car leaves with its need. The full nights and the
   shortfall are exactly those of the nights without gaps.
-- A night that's met would still be met, whatever the missing readings turn out to be. A short night
-  isn't as sure: a gap on an earlier night can make it short, and add to the shortfall.
+- Posting a missing reading never lowers the charge that the car leaves with, on that night or a later
+  one, so a night that's met stays met. A short night isn't as sure: a gap on an earlier night can make
+  it short, and add to the shortfall.
 
 **Proved for every route and job,** and also checked on every change: no reading is lost or lowered
 while its study exists, a study's phases and interval never change, and the removal of a deleted
@@ -183,8 +184,9 @@ rows. These are only tested:
 - Parsing a request, signing in, and the end of a key that's replaced or revoked.
 - That each route passes the right caller, settings, car and window to the proved code, and puts each
   result under the right charger, phase and time in its reply.
-- That after a dropout, a car waits only while the charger might really have been off. Every pattern of
-  room, no room and no reading is tried on a night of eight intervals.
+- That some values of the missing readings really lead to the course that's shown, and to a stop at the
+  start of each pause's delay. Every pattern of room, no room and no reading is tried on a night of eight
+  intervals.
 - That one night asked for alone agrees with the list, and that the summary has none of the car's figures.
 - That a crowd's scattered batches don't hold up other loggers.
 

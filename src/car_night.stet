@@ -2,7 +2,7 @@
 import time { Date }
 import ./car { Car, Stay, gain }
 import ./charger { Charger, fits, is_waiting }
-import ./dropout { fills_in, is_logged_until, cautious_draws }
+import ./dropout { cautious_draws, fills_in, follows_worst_course, is_logged_until }
 import ./night {
   Battery, Night, Outcome, count_interruptions, delivered, is_logged, logged_stops, millijoules,
   millijoules_per_watt_hour,
@@ -94,6 +94,10 @@ spec fn fills(settings: Settings, charger: Charger, stay: Stay, draws: [Amps]) -
 fn offered(settings: Settings, charger: Charger, car: Car, loads: [Load]) -> List<Amps> {
   claim result.size == if car.max_amps < charger.min_amps { 0 } else { loads.size }
   claim takes_what_fits(settings, charger, car, loads, result)
+  claim if car.max_amps >= charger.min_amps {
+    used = Charger { ..car.connected_to(charger), max_amps: min(charger.max_amps, car.max_amps) }
+    follows_worst_course(used, settings.limit_amps, settings.interval_seconds, loads, result)
+  }
 
   if car.max_amps < charger.min_amps { return [] }
   limited = Charger { ..car.connected_to(charger), max_amps: min(charger.max_amps, car.max_amps) }
@@ -235,9 +239,8 @@ proof fn is_offered_no_less(
   require fills_in(known, later) and known.size <= Size.max_items()
   require offered(settings, charger, car, known) returns _
   require offered(settings, charger, car, later) returns _
-  claim every at, amps in offered(settings, charger, car, known) {
-    amps <= offered(settings, charger, car, later)[at]
-  }
+  claim offered(settings, charger, car, known).sum(amps => amps.units)
+    <= offered(settings, charger, car, later).sum(amps => amps.units)
 
   if car.max_amps >= charger.min_amps {
     limited = Charger { ..car.connected_to(charger), max_amps: min(charger.max_amps, car.max_amps) }
@@ -252,8 +255,7 @@ proof fn more_draws_gain_more(
   some_draws: [Amps],
   more_draws: [Amps],
 ) {
-  require some_draws.size <= more_draws.size
-  require every at, amps in some_draws { amps <= more_draws[at] }
+  require some_draws.sum(amps => amps.units) <= more_draws.sum(amps => amps.units)
   claim gain(car, watt_hours(settings, charger, car, some_draws))
     <= gain(car, watt_hours(settings, charger, car, more_draws))
 }

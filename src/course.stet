@@ -13,6 +13,8 @@ pub data Step {
 // The intervals from a stop until the charger may start again.
 pub type Wait = Int where 1 <= it <= 86_400
 
+pub spec fn is_on_at(course: [Bool], at: Int) -> Bool { 0 <= at < course.size and course[at] }
+
 pub spec fn turns_off(course: [Bool], at: Int) -> Bool {
   0 < at < course.size and course[at - 1] and not course[at]
 }
@@ -32,18 +34,20 @@ pub spec fn is_course(steps: [Step], wait: Int, course: [Bool]) -> Bool {
   course.size == steps.size and keeps_to(steps, wait, course)
 }
 
-pub spec fn offer_at(steps: [Step], course: [Bool], at: Int) -> Int {
-  if 0 <= at < steps.size and at < course.size and course[at] { steps[at].offer.units } else { 0 }
-}
+// The milliamps that a course offers before interval `end`.
+pub spec fn offer_until(steps: [Step], course: [Bool], end: Int) -> Int {
+  decreases max(end, 0)
 
-// The milliamps that a course offers from interval `start` on.
-pub spec fn offer_from(steps: [Step], course: [Bool], start: Int) -> Int {
-  range_list(start, steps.size).sum(at => offer_at(steps, course, at))
+  if not (0 < end <= steps.size) { return 0 }
+  last = if is_on_at(course, end - 1) { steps[end - 1].offer.units } else { 0 }
+  offer_until(steps, course, end - 1) + last
 }
 
 pub spec fn is_worst_course(steps: [Step], wait: Int, course: [Bool]) -> Bool {
   is_course(steps, wait, course) and every other: List<Bool> {
-    if is_course(steps, wait, other) { offer_from(steps, course, 0) <= offer_from(steps, other, 0) }
+    if is_course(steps, wait, other) {
+      offer_until(steps, course, steps.size) <= offer_until(steps, other, steps.size)
+    }
   }
 }
 
@@ -82,7 +86,15 @@ pub fn worst_course(steps: [Step], wait: Wait) -> List<Bool> {
   var course = List<Bool>(), was_on = false, free_at = 0
   course.reserve(steps.size)
   for at, step in steps {
+    invariant course.size == at and keeps_to(steps, wait, course)
+    invariant was_on == is_on_at(course, at - 1)
+    invariant 0 <= free_at <= steps.size and (free_at <= at or not was_on)
+    invariant every i in at..steps.size { is_delayed(course, wait, i) == (i < free_at) }
+    invariant offer_until(steps, course, at) + least_from(steps, wait, max(at, free_at), was_on)
+      == least_from(steps, wait, 0, false)
+
     if at < free_at {
+      proof one_more_interval(steps, wait, course, false)
       course.push(false)
       continue
     }
@@ -91,7 +103,16 @@ pub fn worst_course(steps: [Step], wait: Wait) -> List<Bool> {
     was_on =
       step.has_room else (step.offer.units + least[at + 1].if_running < least[next_chance].if_free)
     if not was_on { free_at = next_chance }
+    proof one_more_interval(steps, wait, course, was_on)
     course.push(was_on)
+  }
+
+  prove every other: List<Bool> {
+    if is_course(steps, wait, other) {
+      least_from(steps, wait, 0, false) <= offer_until(steps, other, steps.size)
+    }
+  } by {
+    offers_the_least_or_more(steps, wait, other, 0)
   }
 
   course

@@ -5,7 +5,8 @@
 // worst course that the charger could have taken, or a gap could flatter a later night.
 import ./charger { Charger, fits, is_waiting, stops_at }
 import ./course {
-  Step, Wait, is_course, is_delayed, is_worst_course, offer_at, offer_from, turns_off, worst_course,
+  Step, Wait, is_course, is_delayed, is_on_at, is_worst_course, offer_until, only_course_is_worst,
+  turns_off, worst_course,
 }
 import ./units { Amps, Interval, Load }
 
@@ -45,6 +46,7 @@ pub spec fn fills_in(known: [Load], later: [Load]) -> Bool {
 // Whether each interval has room, and how much of it counts. None does during a pause.
 fn survey(charger: Charger, limit: Amps, interval: Interval, loads: [Load]) -> List<Step> {
   spec maybe = Possible { charger, limit, interval, loads }
+  claim result == maybe.steps()
 
   wait = wait_after_stop(charger, interval)
   var steps = List<Step>(), paused_until = 0
@@ -58,6 +60,12 @@ fn survey(charger: Charger, limit: Amps, interval: Interval, loads: [Load]) -> L
     invariant may_be_free == (at == 0 or (maybe.is_free(at - 1) and not maybe.has_room(at - 1)))
     invariant 0 <= waited_out <= stops.size and maybe.lists_stops(stops, at)
     invariant every i, stop in stops { (i < waited_out) == (stop < at - maybe.delay()) }
+    invariant steps.size == at and every i, step in steps { step == maybe.step(i) }
+    invariant paused_until == 0
+      or (paused_until < at + wait and maybe.hides_stop(paused_until - wait))
+    invariant every i in 0..at {
+      if maybe.hides_stop(i) { i + wait <= paused_until }
+    }
 
     if stops.get(waited_out) is some(stop) and at - stop >= wait {
       waited_out += 1
@@ -69,6 +77,10 @@ fn survey(charger: Charger, limit: Amps, interval: Interval, loads: [Load]) -> L
     is_missing = room == 0 and lacks_reading(charger, load)
     is_unknown = is_missing and charger.room(limit, at_its_lightest(load)) > 0
     if may_be_running and is_missing { paused_until = at + wait }
+    proof has_no_less_room(charger, limit, load, at_its_lightest(load))
+    proof is_settled_by_readings(maybe, at)
+    prove is_missing == maybe.is_missing(at)
+    prove (at < paused_until) == maybe.is_paused(at)
     steps.push(Step {
       has_room: if is_unknown { none } else { room > 0 },
       offer: if at < paused_until { 0 } else { room },
@@ -82,6 +94,18 @@ fn survey(charger: Charger, limit: Amps, interval: Interval, loads: [Load]) -> L
   steps
 }
 
+// Whether the draws are 0 in each pause, and otherwise those of a possible course, and no possible
+// course offers less outside the pauses.
+pub spec fn follows_worst_course(
+  charger: Charger,
+  limit: Amps,
+  interval: Interval,
+  loads: [Load],
+  draws: [Amps],
+) -> Bool {
+  Possible { charger, limit, interval, loads }.shows_worst_course(draws)
+}
+
 // What the charger draws in each interval of its worst course, apart from the pauses.
 pub fn cautious_draws(
   charger: Charger,
@@ -91,14 +115,12 @@ pub fn cautious_draws(
 ) -> List<Amps> {
   spec maybe = Possible { charger, limit, interval, loads }
   claim result.size == loads.size
-  claim maybe.agrees_with(result)
+  claim follows_worst_course(charger, limit, interval, loads, result)
 
   // It's off unless its current fits on every one of its phases, and until its delay is over.
   claim every at, amps in result { amps == 0 or fits(charger, limit, loads[at], amps) }
   claim every at, amps in result {
     if is_waiting(charger, interval, result, at) { amps == 0 }
-  } by {
-    keeps_its_delay(maybe, result, at)
   }
 
   // Until a reading is missing, nothing else holds it back.
@@ -106,8 +128,6 @@ pub fn cautious_draws(
     if is_logged_until(charger, loads, at) and not is_waiting(charger, interval, result, at) {
       amps == charger.room(limit, loads[at])
     }
-  } by {
-    waits_no_longer(maybe, result, at)
   }
 
   // After that, it's back by the time that it has had readings and room for a whole delay.
@@ -120,15 +140,21 @@ pub fn cautious_draws(
 
   // Most nights have just one course, and this finds it sooner.
   if not loads.any(load => lacks_reading(charger, load)) {
-    return charger.replay(limit, interval, loads)
+    replayed = charger.replay(limit, interval, loads)
+    proof replay_is_worst(maybe, replayed)
+    return replayed
   }
 
   steps = survey(charger, limit, interval, loads)
   worst = worst_course(steps, wait_after_stop(charger, interval))
-  List.filled_by(steps.size, at => if worst[at] { steps[at].offer } else { 0 })
+  draws: List<Amps> = List.filled_by(steps.size, at => if worst[at] { steps[at].offer } else { 0 })
+  proof keeps_its_delay(maybe, worst, draws)
+  proof waits_no_longer(maybe, worst, draws)
+  proof is_back_after_a_delay(maybe, worst, draws)
+  draws
 }
 
-// Posting a missing reading never lowers a draw, whatever the reading is.
+// Posting a missing reading never lowers a night's total, whatever the reading is.
 pub proof fn draws_no_less(
   charger: Charger,
   limit: Amps,
@@ -139,15 +165,23 @@ pub proof fn draws_no_less(
   require fills_in(known, later) and known.size <= Size.max_items()
   require cautious_draws(charger, limit, interval, known) returns _
   require cautious_draws(charger, limit, interval, later) returns _
-  claim every at in 0..known.size {
-    cautious_draws(charger, limit, interval, known)[at]
-      <= cautious_draws(charger, limit, interval, later)[at]
-  }
+  claim cautious_draws(charger, limit, interval, known).sum(amps => amps.units)
+    <= cautious_draws(charger, limit, interval, later).sum(amps => amps.units)
 
   maybe = Possible { charger, limit, interval, loads: known }
   narrowed = Possible { ..maybe, loads: later }
-  readings_only_narrow(maybe, narrowed, known.size)
-  prove every at in 0..known.size {
-    if narrowed.waits(at) { maybe.waits(at) }
+  some_draws = cautious_draws(charger, limit, interval, known)
+  more_draws = cautious_draws(charger, limit, interval, later)
+  prove every worst: List<Bool>, course: List<Bool> {
+    if is_worst_course(maybe.steps(), maybe.delay(), worst)
+        and maybe.shows(worst, some_draws)
+        and narrowed.shows(course, more_draws) {
+      some_draws.sum(amps => amps.units) <= more_draws.sum(amps => amps.units)
+    }
+  } by {
+    adds_up_to_offer(maybe, worst, some_draws, known.size)
+    adds_up_to_offer(narrowed, course, more_draws, known.size)
+    was_already_possible(maybe, narrowed, course)
+    offers_no_less(maybe, narrowed, course, known.size)
   }
 }

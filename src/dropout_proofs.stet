@@ -1,7 +1,7 @@
 // The states that a charger could be in, and why `cautious_draws` keeps its claims.
 part of dropout
 
-// `runs`, `stops`, `is_free` and `waits` each say what the charger may do in an interval, given
+// `runs`, `stops` and `is_free` each say what the charger may do in an interval, given
 // that the missing readings could have been anything.
 spec data Possible { charger: Charger, limit: Amps, interval: Interval, loads: List<Load> }
 
@@ -46,8 +46,27 @@ spec fn Possible.is_free(self, at: Int) -> Bool {
   (@is_free(at - 1) and not @has_room(at - 1)) or @stops(at - @delay())
 }
 
-spec fn Possible.waits(self, at: Int) -> Bool {
-  any stop in 0..at { @stops(stop) and at - stop < @delay() }
+spec fn Possible.is_missing(self, at: Int) -> Bool {
+  0 <= at < @loads.size and any phase in @charger.phases { @loads[at][phase - 1] is none }
+}
+
+spec fn Possible.hides_stop(self, at: Int) -> Bool { @is_missing(at) and @runs(at - 1) }
+
+spec fn Possible.is_paused(self, at: Int) -> Bool {
+  any stop in 0..=at { @hides_stop(stop) and at - stop < @delay() }
+}
+
+spec fn Possible.step(self, at: Int) -> Step {
+  Step {
+    has_room: if @may_have_room(at) == @has_room(at) { some(@has_room(at)) } else { none },
+    offer: if @has_room(at) and not @is_paused(at) { @charger.room(@limit, @loads[at]) } else { 0 },
+  }
+}
+
+spec fn Possible.steps(self) -> [Step] {
+  claim result.size == @loads.size and every at, step in result { step == @step(at) }
+
+  range_list(0, @loads.size).map(at => @step(at))
 }
 
 // Whether these are all of the possible stops before `end`, in order.
@@ -59,10 +78,16 @@ spec fn Possible.lists_stops(self, listed: [Int], end: Int) -> Bool {
     }
 }
 
-// Whether each draw is all the room that there is, unless the charger may be waiting.
-spec fn Possible.agrees_with(self, draws: [Amps]) -> Bool {
-  draws.size <= @loads.size and every at, amps in draws {
-    amps == if @waits(at) { 0 } else { @charger.room(@limit, @loads[at]) }
+// Whether this course is possible, and each draw is what it offers.
+spec fn Possible.shows(self, course: [Bool], draws: [Amps]) -> Bool {
+  is_course(@steps(), @delay(), course) and draws.size == course.size and every at, amps in draws {
+    amps == if course[at] { @step(at).offer } else { 0 }
+  }
+}
+
+spec fn Possible.shows_worst_course(self, draws: [Amps]) -> Bool {
+  any course: List<Bool> {
+    is_worst_course(@steps(), @delay(), course) and @shows(course, draws)
   }
 }
 
@@ -77,56 +102,130 @@ proof fn has_no_less_room(charger: Charger, limit: Amps, load: Load, lighter: Lo
   prove room == 0 or fits(charger, limit, lighter, room)
 }
 
-proof fn has_a_state(maybe: Possible, at: Int) {
-  require at >= 0
-  claim maybe.runs(at - 1) or maybe.is_free(at) or maybe.waits(at)
-  decreases at
+proof fn is_settled_by_readings(maybe: Possible, at: Int) {
+  require 0 <= at < maybe.loads.size
+  claim if maybe.is_missing(at) {
+    not maybe.has_room(at)
+  } else {
+    maybe.may_have_room(at) == maybe.has_room(at)
+  }
 
-  if at > 0 { has_a_state(maybe, at - 1) }
+  if not maybe.is_missing(at) {
+    has_no_less_room(maybe.charger, maybe.limit, at_its_lightest(maybe.loads[at]), maybe.loads[at])
+  }
 }
 
-// A stop that's shown is one of the possible stops.
-proof fn keeps_its_delay(maybe: Possible, draws: [Amps], at: Int) {
-  require maybe.agrees_with(draws)
-  claim if is_waiting(maybe.charger, maybe.interval, draws, at) { maybe.waits(at) }
+// `runs` and `is_free` leave out no course.
+proof fn is_in_a_possible_state(maybe: Possible, course: [Bool], end: Int) {
+  require is_course(maybe.steps(), maybe.delay(), course) and 0 <= end <= course.size
+  claim every at in 0..end {
+    (not course[at] or maybe.runs(at))
+      and (is_on_at(course, at - 1) or is_delayed(course, maybe.delay(), at) or maybe.is_free(at))
+  }
 
+  decreases end
+
+  if end > 0 {
+    at = end - 1
+    is_in_a_possible_state(maybe, course, at)
+    prove every stop in 0..at {
+      if turns_off(course, stop) { maybe.stops(stop) }
+    } by {
+      stops_for_a_reason(maybe, course, stop)
+    }
+
+    prove is_on_at(course, at - 1) or is_delayed(course, maybe.delay(), at) or maybe.is_free(at)
+  }
+}
+
+proof fn stops_for_a_reason(maybe: Possible, course: [Bool], stop: Int) {
+  require is_course(maybe.steps(), maybe.delay(), course) and turns_off(course, stop)
+  claim not maybe.has_room(stop)
+
+  prove not is_delayed(course, maybe.delay(), stop - 1)
+  prove not is_delayed(course, maybe.delay(), stop)
+}
+
+// A stop that's shown is the course's own, or else it begins a pause.
+proof fn keeps_its_delay(maybe: Possible, course: [Bool], draws: [Amps]) {
+  require maybe.shows(course, draws)
+  claim every at, amps in draws {
+    if is_waiting(maybe.charger, maybe.interval, draws, at) { amps == 0 }
+  }
+
+  is_in_a_possible_state(maybe, course, course.size)
   prove every stop in 1..draws.size {
-    if stops_at(draws, stop) { maybe.stops(stop) }
+    if stops_at(draws, stop) { turns_off(course, stop) or maybe.hides_stop(stop) }
   } by {
-    has_a_state(maybe, stop - 1)
+    is_settled_by_readings(maybe, stop)
   }
 }
 
-// Until a reading is missing, the charger can be in just one state.
-proof fn has_one_state(maybe: Possible, at: Int) {
-  require at >= 0 and every i in 0..at { maybe.may_have_room(i) == maybe.has_room(i) }
-  claim not (maybe.runs(at - 1) and maybe.is_free(at))
-  claim if maybe.waits(at) { not maybe.runs(at - 1) and not maybe.is_free(at) }
-  decreases at
-
-  if at > 0 { has_one_state(maybe, at - 1) }
-  prove every stop in 1..at {
-    if maybe.stops(stop) { not maybe.waits(stop) }
+// Until a reading is missing, each of the course's stops is one that's shown.
+proof fn waits_no_longer(maybe: Possible, course: [Bool], draws: [Amps]) {
+  require maybe.shows(course, draws)
+  claim every at, amps in draws {
+    if is_logged_until(maybe.charger, maybe.loads, at)
+        and not is_waiting(maybe.charger, maybe.interval, draws, at) {
+      amps == maybe.charger.room(maybe.limit, maybe.loads[at])
+    }
   } by {
-    has_one_state(maybe, stop)
+    prove every i in 0..at { not maybe.is_missing(i) }
+    prove every i in 0..at { course[i] == (draws[i] > 0) } by { is_settled_by_readings(maybe, i) }
+    prove every stop in 0..at { turns_off(course, stop) == stops_at(draws, stop) }
+    prove not is_delayed(course, maybe.delay(), at)
+    is_settled_by_readings(maybe, at)
   }
 }
 
-// So until then, each possible stop is one that's shown.
-proof fn waits_no_longer(maybe: Possible, draws: [Amps], at: Int) {
-  require maybe.agrees_with(draws) and 0 <= at < draws.size
-  require is_logged_until(maybe.charger, maybe.loads, at)
-  claim if maybe.waits(at) { is_waiting(maybe.charger, maybe.interval, draws, at) }
-
-  prove every i in 0..at { maybe.may_have_room(i) == maybe.has_room(i) } by {
-    has_no_less_room(maybe.charger, maybe.limit, at_its_lightest(maybe.loads[i]), maybe.loads[i])
+proof fn is_back_after_a_delay(maybe: Possible, course: [Bool], draws: [Amps]) {
+  require maybe.shows(course, draws)
+  claim every at, amps in draws {
+    amps == maybe.charger.room(maybe.limit, maybe.loads[at])
+      or any earlier in 0..at { at - earlier < maybe.delay() and not maybe.has_room(earlier) }
   }
 
-  prove every stop in 1..at {
-    if maybe.stops(stop) { stops_at(draws, stop) }
+  prove every stop in 0..draws.size {
+    if turns_off(course, stop) { not maybe.has_room(stop) }
   } by {
-    has_one_state(maybe, stop - 1)
+    stops_for_a_reason(maybe, course, stop)
   }
+
+  prove every stop in 0..draws.size {
+    if maybe.hides_stop(stop) { not maybe.has_room(stop) }
+  } by {
+    is_settled_by_readings(maybe, stop)
+  }
+}
+
+proof fn replay_is_worst(maybe: Possible, draws: [Amps]) {
+  require draws.size == maybe.loads.size <= Size.max_items()
+  require every at, amps in draws {
+    not maybe.is_missing(at)
+      and amps
+        == if is_waiting(maybe.charger, maybe.interval, draws, at) {
+          0
+        } else {
+          maybe.charger.room(maybe.limit, maybe.loads[at])
+        }
+  }
+
+  claim maybe.shows_worst_course(draws)
+
+  course = draws.map(amps => amps > 0)
+  prove every at in 0..draws.size {
+    maybe.step(at).has_room == some(maybe.has_room(at)) and not maybe.is_paused(at)
+  } by {
+    is_settled_by_readings(maybe, at)
+  }
+
+  prove every at in 0..draws.size { turns_off(course, at) == stops_at(draws, at) }
+  prove every at in 0..draws.size {
+    is_delayed(course, maybe.delay(), at) == is_waiting(maybe.charger, maybe.interval, draws, at)
+  }
+
+  only_course_is_worst(maybe.steps(), maybe.delay(), course)
+  prove maybe.shows(course, draws)
 }
 
 // More readings can rule a state out, but can't add one.
@@ -135,6 +234,7 @@ proof fn readings_only_narrow(known: Possible, later: Possible, end: Int) {
   require 0 <= end <= known.loads.size
   claim every at in 0..end {
     (not known.has_room(at) or later.has_room(at))
+      and (not later.may_have_room(at) or known.may_have_room(at))
       and (not later.runs(at) or known.runs(at))
       and (not later.stops(at) or known.stops(at))
       and (not later.is_free(at) or known.is_free(at))
@@ -149,4 +249,40 @@ proof fn readings_only_narrow(known: Possible, later: Possible, end: Int) {
     has_no_less_room(known.charger, known.limit, filled, at_its_lightest(load))
     has_no_less_room(known.charger, known.limit, at_its_lightest(filled), at_its_lightest(load))
   }
+}
+
+// Nor can they add a course.
+proof fn was_already_possible(known: Possible, later: Possible, course: [Bool]) {
+  require later == Possible { ..known, loads: later.loads } and fills_in(known.loads, later.loads)
+  require is_course(later.steps(), later.delay(), course)
+  claim is_course(known.steps(), known.delay(), course)
+
+  readings_only_narrow(known, later, known.loads.size)
+}
+
+// Nor can they lengthen a pause.
+proof fn offers_no_less(known: Possible, later: Possible, course: [Bool], end: Int) {
+  require later == Possible { ..known, loads: later.loads } and fills_in(known.loads, later.loads)
+  require 0 <= end <= known.loads.size
+  claim offer_until(known.steps(), course, end) <= offer_until(later.steps(), course, end)
+  decreases end
+
+  if end > 0 {
+    offers_no_less(known, later, course, end - 1)
+    readings_only_narrow(known, later, end)
+    has_no_less_room(known.charger, known.limit, known.loads[end - 1], later.loads[end - 1])
+    prove every stop in 0..end {
+      if later.hides_stop(stop) { known.hides_stop(stop) }
+    }
+
+    prove known.step(end - 1).offer <= later.step(end - 1).offer
+  }
+}
+
+proof fn adds_up_to_offer(maybe: Possible, course: [Bool], draws: [Amps], end: Int) {
+  require maybe.shows(course, draws) and 0 <= end <= draws.size
+  claim draws[..end].sum(amps => amps.units) == offer_until(maybe.steps(), course, end)
+  decreases end
+
+  if end > 0 { adds_up_to_offer(maybe, course, draws, end - 1) }
 }
