@@ -857,6 +857,29 @@ test "a car's own phases and maximum limit its charger" with scenarios {
   })
 }
 
+fn worst_nights(installer: TestClient, path: Str) -> List<Text> {
+  compared = installer.get("{path}/comparison")
+  [0, 1].map(index => compared.json_at("chargers.{index}.worst_night_kwh"))
+}
+
+test "a night on which the car left full isn't a charger's worst" with scenarios {
+  with_server(() => {
+    ann = sign_up("ann")
+    commuter = CarFields { ..hatchback(), start_kwh: 29, driving_kwh: [1, 1, 1, 1, 1, 1, 1] }
+    path = car_study(ann, commuter, quiet_hour)
+    _ = new_charger(ann, path, Charger { ..wallbox(), phases: [3, 1, 2], max_amps: 6 })
+    expect worst_nights(ann, path) == ["null", "4.140"]
+    compared = ann.get("{path}/comparison")
+    expect [0, 1].map(index => compared.int_at("chargers.{index}.nights_full")) == [3, 0]
+
+    set_car(ann, path, CarFields { ..commuter, driving_kwh: [0, 0, 0, 0, 0, 0, 0] })
+    expect worst_nights(ann, path) == ["null", "4.140"]
+
+    expect ann.delete("{path}/car").status() == 204
+    expect worst_nights(ann, path) == ["11.040", "4.140"]
+  })
+}
+
 test "a homeowner can try another day's driving, and sees none of the car's figures"
     with scenarios {
   with_server(() => {
