@@ -131,6 +131,12 @@ fn Night.shortfall(self) -> Energy {
   }
 }
 
+// Whether its energy is all that the charger could give, with neither a gap nor a full battery to
+// cut it short.
+spec fn Night.tests_the_charger(self) -> Bool {
+  @outcome is not :gap and not (@battery is some(battery) and battery.full_after is some(_))
+}
+
 pub fn add_up(nights: [Night]) -> Totals {
   claim result.nights == nights.size
   claim result.nights_met == nights.count(night => night.outcome is :met)
@@ -153,13 +159,15 @@ pub fn add_up(nights: [Night]) -> Totals {
     else => 0
   })
 
-  // The worst night is one without a gap, and no such night was worse.
+  // The worst night is one that tested the charger, and no such night was worse.
   claim if result.worst_night_kwh is some(worst) {
-    any night in nights { night.outcome is not :gap and night.energy_kwh == worst }
+    any night in nights { night.tests_the_charger() and night.energy_kwh == worst }
   }
 
   claim every night in nights {
-    night.outcome is :gap or (result.worst_night_kwh is some(worst) and worst <= night.energy_kwh)
+    if night.tests_the_charger() {
+      result.worst_night_kwh is some(worst) and worst <= night.energy_kwh
+    }
   }
 
   logged = nights.filter(night => night.outcome is not :gap)
