@@ -73,6 +73,9 @@ the next day's driving.
   interval in which the battery filled, the night's start if it arrived full, or else null.
 - The comparison gains `nights_full`, and `shortfall_kwh`, the total that the short nights lacked.
   Nights with gaps add nothing to either.
+- `worst_night_kwh` is the least energy on a night without gaps **on which the car didn't leave full,**
+  since a full car says nothing of what more the charger could give. It's null if there's no such night:
+  either the charger filled the car on every night without gaps, or there are none. `nights_full` tells which.
 - The summary shows none of the car's figures, and its `need_kwh` is null. With `?need_kwh=`, the study
   is replayed with that as every day's driving.
 
@@ -137,8 +140,9 @@ with null for a phase that wasn't measured. A 400 names the `field` that's wrong
 - A night's energy and interruptions are those of that replay. The night is a gap exactly when the
   store lacks a reading of any phase. Without a car, it's met exactly when it has no gap and the energy
   covers the need.
-- A charger's totals count each of its own nights once, as met, short or a gap. Their energy, worst
-  night and interruptions are exactly those of the nights without gaps.
+- A charger's totals count each of its own nights once, as met, short or a gap. Their energy and
+  interruptions are exactly those of the nights without gaps. The worst night is the lowest of those,
+  apart from any on which a car left full.
 - No window of the saved log has a higher average than the first peak, wherever it begins. Each later
   peak is the highest that doesn't overlap the earlier ones, and a tie goes to the earliest. These
   averages count a missing reading as 0 A, so a real peak can be understated, or missed, in a gap.

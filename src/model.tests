@@ -214,9 +214,13 @@ pub fn Totals.add(edit self, night: Night) {
 
   if night.outcome == "met" { @nights_met += 1 } else { @nights_short += 1 }
   @energy_kwh += night.energy_kwh
-  @worst_night_kwh = min(@worst_night_kwh else night.energy_kwh, night.energy_kwh)
   @interruptions += night.interruptions
-  if night.full_at is some(some(_)) { @nights_full = @nights_full.map(count => count + 1) }
+  if night.full_at is some(some(_)) {
+    @nights_full = @nights_full.map(count => count + 1)
+  } else {
+    @worst_night_kwh = min(@worst_night_kwh else night.energy_kwh, night.energy_kwh)
+  }
+
   if night.need_kwh is some(need) and night.leave_kwh is some(leave) and leave < need {
     @shortfall_kwh = @shortfall_kwh.map(total => total + need - leave)
   }

@@ -134,7 +134,7 @@ fn Night.shortfall(self) -> Energy {
 // Whether its energy is all that the charger could give, with neither a gap nor a full battery to
 // cut it short.
 spec fn Night.tests_the_charger(self) -> Bool {
-  @outcome is not :gap and not (@battery is some(battery) and battery.full_after is some(_))
+  @outcome is not :gap and not (@battery is some(battery) and battery.full_after is not none)
 }
 
 pub fn add_up(nights: [Night]) -> Totals {
@@ -171,13 +171,14 @@ pub fn add_up(nights: [Night]) -> Totals {
   }
 
   logged = nights.filter(night => night.outcome is not :gap)
+  not_full = logged.filter(night => night.battery?.full_after is none)
   Totals {
     nights: nights.size,
     nights_met: nights.count(night => night.outcome is :met),
     nights_short: nights.count(night => night.outcome is :short),
     nights_with_gaps: nights.count(night => night.outcome is :gap),
     energy_kwh: logged.sum(night => night.energy_kwh),
-    worst_night_kwh: logged.map(night => night.energy_kwh).min(),
+    worst_night_kwh: not_full.map(night => night.energy_kwh).min(),
     interruptions: logged.sum(night => night.interruptions),
     nights_full: logged.count(night => night.battery?.full_after is not none),
     shortfall_kwh: nights.sum(night => night.shortfall()),
