@@ -534,8 +534,14 @@ test "a gap beside a change of the clocks still makes its night a gap" with scen
 }
 
 // Three nights of an hour from a Thursday, with an 11 kW charger and this car. The house draws 2 A
-// on each phase on Friday and Saturday, and `thursday` on the first.
-fn car_study(installer: TestClient, car: Car, thursday: [Str], delay: Delay = 0) -> Text {
+// on each phase on Friday.
+fn car_study(
+  installer: TestClient,
+  car: Car,
+  thursday: [Str],
+  delay: Delay = 0,
+  saturday: [Str] = quiet_hour,
+) -> Text {
   path = new_study(installer, study.Settings {
     ..home(),
     first_day: samples.date("2026-12-03"),
@@ -546,7 +552,7 @@ fn car_study(installer: TestClient, car: Car, thursday: [Str], delay: Delay = 0)
 
   candidate = Charger { ..wallbox(), phases: [3, 1, 2], max_amps: 16, restart_delay_seconds: delay }
   _ = new_charger(installer, path, candidate)
-  for (evening, loads) in [("03", thursday), ("04", quiet_hour), ("05", quiet_hour)] {
+  for (evening, loads) in [("03", thursday), ("04", quiet_hour), ("05", saturday)] {
     expect installer.post("{path}/readings", batch("2026-12-{evening}T23:00:00Z", loads)).status()
       == 204
   }
@@ -894,6 +900,45 @@ test "a homeowner can try another day's driving, and sees none of the car's figu
     expect homeowner.get("{path}/summary").body
       == `{"name":"12 Elm Road","need_kwh":null,"chargers":[{"name":"Wallbox","nights_met":2,"nights":3,`
         + `"verdict":"You would have had enough for the next day's driving on 2 of 3 nights."}]}`
+  })
+}
+
+fn verdict(client: TestClient, path: Str, query: Str = "") -> Text {
+  client.get("{path}/summary{query}").text_at("chargers.0.verdict")
+}
+
+const one_gap: Str = "We can't tell about 1 night with gaps in the log."
+const doubt: Str = "A gap can also make a later night look short."
+
+test "a summary says that a gap may be why a later night is short" with scenarios {
+  with_server(() => {
+    ann = sign_up("ann")
+    path = car_study(ann, half_full(), [no_reading, "2,2,2", no_reading, "2,2,2"])
+    expect verdict(ann, path)
+      == "You would have had enough for the next day's driving on 1 of 3 nights. {one_gap} {doubt}"
+
+    expect ann.delete("{path}/car").status() == 204
+    expect verdict(ann, path, "?need_kwh=12")
+      == "You would have had your 12 kWh on 0 of 3 nights. {one_gap}"
+
+    set_car(ann, path, half_full())
+    _ = ann.post("{path}/readings", batch("2026-12-03T23:00:00Z", quiet_hour))
+    expect verdict(ann, path)
+      == "You would have had enough for the next day's driving on 3 of 3 nights."
+  })
+}
+
+test "a summary casts no doubt unless a short night follows a gap" with scenarios {
+  with_server(() => {
+    ann = sign_up("ann")
+    path = car_study(ann, half_full(), one_dropout)
+    expect verdict(ann, path).ends_with("on 2 of 3 nights. {one_gap}")
+    expect verdict(ann, path, "?need_kwh=20")
+      == "You would have had your 20 kWh on 0 of 3 nights. {one_gap} {doubt}"
+
+    empty = CarFields { ..hatchback(), start_kwh: 0 }
+    late_gap = car_study(ann, empty, quiet_hour, saturday: one_dropout)
+    expect verdict(ann, late_gap).ends_with("on 1 of 3 nights. {one_gap}")
   })
 }
 
