@@ -78,6 +78,8 @@ the next day's driving.
   either the charger filled the car on every night without gaps, or there are none. `nights_full` tells which.
 - The summary shows none of the car's figures, and its `need_kwh` is null. With `?need_kwh=`, the study
   is replayed with that as every day's driving.
+- If any of a charger's short nights comes after a gap night, its verdict ends with "A gap can also make
+  a later night look short." That goes for `?need_kwh=` too.
 
 ### When the logger drops out
 **Installers: a missing reading only pauses the car,** and only if it's on a phase that the car uses.
@@ -163,7 +165,7 @@ with null for a phase that wasn't measured. A 400 names the `field` that's wrong
   shortfall are exactly those of the nights without gaps.
 - Posting a missing reading never lowers the charge that the car leaves with, on that night or a later
   one, so a night that's met stays met. A short night isn't as sure: a gap on an earlier night can make
-  it short, and add to the shortfall.
+  it short, and add to the shortfall. A charger's totals say exactly whether a short night follows a gap.
 
 **Proved for every route and job,** and also checked on every change: no reading is lost or lowered
 while its study exists, a study's phases and interval never change, and the removal of a deleted
@@ -192,6 +194,7 @@ rows. These are only tested:
   start of each pause's delay. Every pattern of room, no room and no reading is tried on a night of eight
   intervals.
 - That one night asked for alone agrees with the list, and that the summary has none of the car's figures.
+- A verdict's wording, which is tried on every order of up to five nights.
 - That a crowd's scattered batches don't hold up other loggers.
 
 Every report is compared with a plain model, from request to reply, on random homes with one to three

@@ -114,13 +114,15 @@ pub data Totals {
   interruptions: Int,
   nights_full: Int = 0,
   shortfall_kwh: Energy = 0,
+  is_short_after_gap: Bool = false,
 }
 
-// A comparison only sends the last two if its study has a car.
+// A comparison only sends `nights_full` and `shortfall_kwh` if its study has a car.
 pub Totals is Json {
   writes_null = true
   skip nights_full
   skip shortfall_kwh
+  skip is_short_after_gap
 }
 
 fn Night.shortfall(self) -> Energy {
@@ -135,6 +137,12 @@ fn Night.shortfall(self) -> Energy {
 // cut it short.
 spec fn Night.tests_the_charger(self) -> Bool {
   @outcome is not :gap and not (@battery is some(battery) and battery.full_after is not none)
+}
+
+// A battery carries whatever a gap hid into every later night.
+fn is_short_after_gap(nights: [Night]) -> Bool {
+  first_gap = nights.find_where(night => night.outcome is :gap) else return false
+  nights[first_gap..].any(night => night.outcome is :short and night.battery is not none)
 }
 
 pub fn add_up(nights: [Night]) -> Totals {
@@ -170,6 +178,12 @@ pub fn add_up(nights: [Night]) -> Totals {
     }
   }
 
+  claim result.is_short_after_gap == any at, night in nights {
+    night.outcome is :short
+      and night.battery is not none
+      and any earlier in 0..at { nights[earlier].outcome is :gap }
+  }
+
   logged = nights.filter(night => night.outcome is not :gap)
   not_full = logged.filter(night => night.battery?.full_after is none)
   Totals {
@@ -182,6 +196,7 @@ pub fn add_up(nights: [Night]) -> Totals {
     interruptions: logged.sum(night => night.interruptions),
     nights_full: logged.count(night => night.battery?.full_after is not none),
     shortfall_kwh: nights.sum(night => night.shortfall()),
+    is_short_after_gap: is_short_after_gap(nights),
   }
 }
 
@@ -196,5 +211,8 @@ pub fn Totals.in_words(self, need: Need?) -> Text {
 
   met = "You would have had {wanted} on {@nights_met} of {@nights.with_noun("night", "nights")}."
   if @nights_with_gaps == 0 { return met }
-  "{met} We can't tell about {@nights_with_gaps.with_noun("night", "nights")} with gaps in the log."
+  gaps =
+    "We can't tell about {@nights_with_gaps.with_noun("night", "nights")} with gaps in the log."
+  if not @is_short_after_gap { return "{met} {gaps}" }
+  "{met} {gaps} A gap can also make a later night look short."
 }
