@@ -1,6 +1,4 @@
 // A crowd posts batches to the built server all at once, while someone else's logger carries on.
-// Changes are saved one at a time, so the logger's wait is measured in the crowd's blocks that were
-// saved meanwhile, which doesn't depend on the machine's speed.
 import exec
 import json { Json }
 import tasks
@@ -17,6 +15,7 @@ const first_moment = Moment.from_seconds(1_735_689_600)
 const batch_size = 2_000
 const crowd_size = 40
 const longest_wait_in_blocks = 6 * batch_size
+const noise = 2s  // The other scripts share this machine.
 
 data Reading is Json { at: Moment, amps: [Int; 1] }
 data Batch is Json { readings: List<Reading> }
@@ -36,10 +35,15 @@ fn batch(size: Int, apart: Duration) -> Batch {
   Batch { readings }
 }
 
+fn Batch.blocks(self) -> Int {
+  Set.of(@readings.map(reading => reading.at.seconds() / 600)).size
+}
+
 data Post { status: Int, sent: MonotonicTime, answered: MonotonicTime }
 
 fn Poster.post(self, readings: Batch) -> Post {
-  request = web.Request { method: "POST", body: :json(json.encode(readings)) }
+  body = json.encode(readings)
+  request = web.Request { method: "POST", headers: [("connection", "close")], body: :json(body) }
   sent = Clock.monotonic()
   status =
     @api.send("/studies/{@id}/readings", request).status() else panic("the server didn't answer")
@@ -53,10 +57,12 @@ fn Poster.keep_logging(self) -> List<Post> {
   })
 }
 
-// Each of the crowd posts a full batch, whose readings are this far apart.
+// Each of the crowd posts a full batch, whose readings are this far apart. Changes are saved one at
+// a time, so the logger's wait is measured in the crowd's blocks that were saved meanwhile, which
+// doesn't depend on the machine's speed.
 fn check_crowd(crowd: [Poster], apart: Duration, bystander: Poster) {
   readings = batch(batch_size, apart)
-  blocks_each = (apart * batch_size).seconds().ceil_div(600)
+  blocks_each = readings.blocks()
   (posts, logged) = tasks.all(
     () => tasks.map(crowd, poster => poster.post(readings)),
     () => bystander.keep_logging(),
@@ -70,7 +76,12 @@ fn check_crowd(crowd: [Poster], apart: Duration, bystander: Poster) {
     }
   }
 
-  // Only a scattered batch may be put off, and then only for another. It can be sent again.
+  check_answers(crowd, readings, posts)
+}
+
+// Only a scattered batch may be put off, and then only for another. It can be sent again.
+fn check_answers(crowd: [Poster], readings: Batch, posts: [Post]) {
+  blocks_each = readings.blocks()
   may_be_put_off = blocks_each > 16 and posts.any(post => post.status == 204)
   for post in posts {
     if not (post.status == 204 or (post.status == 429 and may_be_put_off)) {
@@ -80,6 +91,53 @@ fn check_crowd(crowd: [Poster], apart: Duration, bystander: Poster) {
 
   put_off = posts.find_where(post => post.status == 429) else return
   if crowd[put_off].post(readings).status != 204 { panic("a batch was refused by an idle server") }
+}
+
+type Progress { has_ended: Bool = false }
+
+fn Progress.end(edit self) { @has_ended = true }
+fn Progress.is_over(self) -> Bool { @has_ended }
+
+shared port Flood = Progress { end, is_over }
+
+fn flood(crowd: [Poster], readings: Batch) -> List<Post> {
+  posts = tasks.map(crowd, poster => poster.post(readings))
+  Flood.end()
+  posts
+}
+
+// Posts four times a second until the flood is over, and returns the longest wait.
+fn Poster.log_through_flood(self) -> Duration {
+  var longest = 0s
+  while not Flood.is_over() {
+    own = @post(batch(1, 1s))
+    if own.status != 204 { panic("a bystander got {own.status}") }
+    longest = max(longest, own.answered - own.sent)
+    _ = tasks.sleep(250ms)
+  }
+
+  longest
+}
+
+fn longest_wait(crowd: [Poster], readings: Batch, bystander: Poster) -> Duration {
+  with Flood = Progress {} {
+    (posts, longest) = tasks.all(() => flood(crowd, readings), () => bystander.log_through_flood())
+    check_answers(crowd, readings, posts)
+    longest
+  }
+}
+
+// A crowd that's far larger than the 512 requests that the server runs at a time can hold a logger
+// up without saving anything. So this wait is timed, beside ordinary batches and scattered ones.
+fn check_flood(crowd: [Poster], size: Int, bystander: Poster) {
+  ordinary = longest_wait(crowd, batch(size, 1s), bystander)
+  scattered = longest_wait(crowd, batch(size, 10m), bystander)
+  Console.print("{crowd.size} batches of {size}: {ordinary} if ordinary, {scattered} if scattered")
+  if scattered > ordinary + noise { panic("a bystander waited {scattered}, against {ordinary}") }
+}
+
+fn repeated(crowd: [Poster], times: Size) -> List<Poster> {
+  crowd.flat_map(poster => List.filled(times, poster))
 }
 
 fn main() {
@@ -94,6 +152,10 @@ fn main() {
   for crowd in [loggers, installers] {
     for apart in [1s, 4s, 2m, 10m] { check_crowd(crowd, apart, bystander) }
   }
+
+  cy = sign_up("cy")
+  keys = List.filled_by(1_000, _ => logger_of_new_study(cy))
+  check_flood(repeated(keys, 8), 90, bystander)
 
   _ = exec.stop(server, :kill, 0s)
 }
