@@ -149,12 +149,16 @@ fn main() {
     Poster { api, id: api.post_json<Made>("/studies", home).id }
   })
 
-  for crowd in [loggers, installers] {
+  for crowd in [loggers[..], installers[..]] {
     for apart in [1s, 4s, 2m, 10m] { check_crowd(crowd, apart, bystander) }
   }
 
   cy = sign_up("cy")
   keys = List.filled_by(1_000, _ => logger_of_new_study(cy))
+  for size in [17, 200] {
+    check_flood(repeated(installers, 50) + repeated(keys, 3), size, bystander)
+  }
+
   check_flood(repeated(keys, 8), 90, bystander)
 
   _ = exec.stop(server, :kill, 0s)
