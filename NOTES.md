@@ -1,7 +1,10 @@
 # Notes
 
 ## Open questions
-None.
+- **Should a sparse batch of up to 16 blocks count as scattered too?** Today it's ordinary, and is never
+  put off, since a logger that's filling in its dropouts sends such batches. But 8,000 at once, each with
+  16 readings 10 minutes apart, keep another logger waiting for about 7 seconds, against 1 beside
+  unbroken ones. Counting them would end that, but more honest loggers would get a 429.
 
 ## Rules that must always hold
 1. The charger never pushes any phase of my supply over the limit, and spare current on one phase
@@ -14,7 +17,8 @@ None.
    No change of its phases, interval, days or time zone hides that load or gives it another meaning.
 6. Nobody sees or changes my study but me. Its logger can only add readings, and its homeowner can
    only see the summary.
-7. My logger isn't kept waiting by a crowd's scattered batches, however many keys or accounts they have.
+7. My logger waits no longer beside a crowd's scattered batches than beside as many ordinary ones,
+   allowing for noise. An idle server still takes a scattered batch.
 8. My car's battery never holds less than nothing or more than its size, and changes only by what was
    charged and driven.
 9. Posting a missing reading never lowers the charge that my car leaves with, on that night or a later
@@ -94,6 +98,6 @@ None.
   has up to 20 chargers. A batch has up to 2,000 readings. A report has up to 10 peaks for each phase,
   over a window of up to a day.
 - An installer has up to 1,000 studies, and room for 60 million readings, or fewer if they're scattered.
-- Readings are stored in blocks of 600 intervals. Batches that touch over 16 blocks are saved one at a
-  time, and one that has waited a second for its turn gets 429, saves nothing, and can be sent again.
+- Readings are stored in blocks of 600 intervals, and a batch that touches over 16 is scattered. While
+  one of those is being saved, any other gets 429 at once, saves nothing, and can be sent again.
 - When the server is busy, a report on a very large study can get 429 or 503, and can be asked for again.

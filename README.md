@@ -15,6 +15,10 @@ If it's reached by a name, list that in `HOSTS`, and put a proxy in front for TL
 data is for one account. So many accounts can fill the server, at about 20 MB of memory each, and nobody
 can then add a study or a charger.
 
+**A flood of any requests can still slow the server.** Scattered batches, whose readings fall in over 16
+blocks of 600 intervals, are saved one at a time, and any that come meanwhile get 429 and can be sent again.
+So a crowd of them holds up another logger no longer than as many ordinary batches do, allowing for noise.
+
 ## A small study
 ```sh
 call() { curl -s "127.0.0.1:8080$2" -H "Authorization: Bearer $1" ${3+--json} ${3+"$3"}; echo; }
@@ -195,7 +199,7 @@ rows. These are only tested:
   intervals.
 - That one night asked for alone agrees with the list, and that the summary has none of the car's figures.
 - A verdict's wording, which is tried on every order of up to five nights.
-- That a crowd's scattered batches don't hold up other loggers.
+- That a logger waits no longer beside thousands of scattered batches than beside as many ordinary ones.
 
 Every report is compared with a plain model, from request to reply, on random homes with one to three
 phases, with and without a car, and through dropouts and changes of the clocks. Tests also break each of

@@ -39,16 +39,14 @@ fn Batch.is_scattered(self, settings: Settings) -> Bool {
 
 // Each block that a batch touches is rewritten while every other writer waits. So scattered batches
 // join the store's queue one at a time, whoever sent them, since anyone can get more keys or
-// accounts.
+// accounts. The rest are refused at once: if they waited, they'd use up the requests that the
+// server runs at a time, and keep everyone else out.
+const scattered_batches = slots.Limit { name: "scattered batches", max_per_key: 1 }
+
 fn add(caller: SignedIn<Text>, request: Request, id: Str, batch: Batch) -> Response {
   permit = access.permit_with_key(database.state(), database.members(), caller, id, :logger)
   if not batch.is_scattered(permit.study.settings) { return save(caller, request, id, batch) }
-  slots.run_when_free(
-    "scattered batches",
-    () => 1,
-    1s,
-    () => save(caller, request, id, batch),
-  ) else {
+  slots.try_run(scattered_batches, "everyone", () => save(caller, request, id, batch)) else {
     busy = error.new(429, "The server is busy. Send these readings again.", code: "busy")
     fail error.with_retry_after(busy, 1s)
   }
