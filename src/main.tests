@@ -251,6 +251,18 @@ test "a charger has to suit the supply, and can be taken off the list" with scen
   })
 }
 
+test "a charger whose minimum is above its maximum is refused by that name" with scenarios {
+  with_server(() => {
+    ann = sign_up("ann")
+    path = "{new_study(ann)}/chargers"
+    fixed = json.encode(Charger { ..wallbox(), min_amps: 16, max_amps: 16 })
+    refused = ann.post(path, fixed.replace(`"min_amps":16`, `"min_amps":17`))
+    expect refused.status() == 400 and refused.text_at("field") == "min_amps"
+    expect ann.get(path).int_at("chargers.size") == 0
+    expect ann.post(path, fixed).status() == 201
+  })
+}
+
 test "chargers that are added at once are all kept, up to 20" with scenarios {
   with_server(() => {
     ann = sign_up("ann")
