@@ -38,12 +38,16 @@
 - A reading is the load for its whole interval, so a logger that averages can hide shorter surges.
   Negative currents, as from solar panels, are refused.
 - A false reading can't be taken back, and stays in the reports until the study is deleted.
-- Anyone may sign up as an installer, and each limit on data is for one account.
+- Anyone may sign up as an installer, and each limit on data is for one account. That stays so, though a
+  full server can refuse existing studies' requests too.
+- A password can't be changed, nor another session ended.
 - Issuing a key needs no password, and keys don't expire. One that's issued with a stolen session works
   until the installer replaces or revokes it.
 - A battery's gain is worked out from the night's `energy_kwh` as it's shown, in whole watt-hours.
 - After a dropout, a car pauses and then follows its charger's worst course, as README.md describes. So
   one interval's current needn't be certain, but the charge that it leaves with is never overstated.
+- A gap night without a car isn't as cautious, so posting its missing readings can lower its energy.
+- A homeowner may work out their own car's charge by trying needs.
 
 ### With a car
 - Each charger has its own battery, which holds `start_kwh` before the night of `first_day`, even if
@@ -100,4 +104,5 @@
 - An installer has up to 1,000 studies, and room for 60 million readings, or fewer if they're scattered.
 - Readings are stored in blocks of 600 intervals, and a batch that touches over 16 is scattered. While
   one of those is being saved, any other gets 429 at once, saves nothing, and can be sent again.
-- When the server is busy, a report on a very large study can get 429 or 503, and can be asked for again.
+- When the server is busy, a report on a very large study can get 429 or 503, or 507 if memory is short,
+  and can be asked for again.

@@ -13,7 +13,11 @@ If it's reached by a name, list that in `HOSTS`, and put a proxy in front for TL
 
 **Operators: sign-up is open.** Anyone who can reach the server can make an account, and each limit on
 data is for one account. So many accounts can fill the server, at about 20 MB of memory each, and nobody
-can then add a study or a charger.
+can then add a study or a charger. A full server can also refuse existing studies' reports and readings,
+logins and deletions, with 503 or 507.
+
+**Installers: a password can't be changed, nor another session ended.** Logging out ends only your own
+session. The only way to shut a thief out is to delete the account, with all of its studies.
 
 **A flood of any requests can still slow the server.** Scattered batches, whose readings fall in over 16
 blocks of 600 intervals, are saved one at a time, and any that come meanwhile get 429 and can be sent again.
