@@ -55,16 +55,13 @@ pub spec fn is_worst_course(steps: [Step], wait: Int, course: [Bool]) -> Bool {
 // interval begins, and if it's off but free to start.
 data Least { if_running: Int, if_free: Int }
 
-// That for each interval, and then for the night's end.
+// Has an entry for each interval, and a last one for the night's end.
 fn least_to_come(steps: [Step], wait: Wait) -> List<Least> {
   claim result.size == steps.size + 1
   claim every at, least in result { least.is_from(steps, wait, at) }
 
   var least = List.filled(steps.size + 1, Least { if_running: 0, if_free: 0 })
   for at, step in reverse steps {
-    invariant least.size == steps.size + 1
-    invariant every i in at..least.size { least[i].is_from(steps, wait, i) }
-
     on = step.offer.units + least[at + 1].if_running
     stopping = least[min(at + wait, steps.size)].if_free
     staying_off = least[at + 1].if_free
@@ -88,13 +85,13 @@ pub fn worst_course(steps: [Step], wait: Wait) -> List<Bool> {
   for at, step in steps {
     invariant course.size == at and keeps_to(steps, wait, course)
     invariant was_on == is_on_at(course, at - 1)
-    invariant 0 <= free_at <= steps.size and (free_at <= at or not was_on)
     invariant every i in at..steps.size { is_delayed(course, wait, i) == (i < free_at) }
+
+    // No choice so far has given up the night's least total.
     invariant offer_until(steps, course, at) + least_from(steps, wait, max(at, free_at), was_on)
       == least_from(steps, wait, 0, false)
 
     if at < free_at {
-      proof one_more_interval(steps, wait, course, false)
       course.push(false)
       continue
     }
@@ -103,7 +100,6 @@ pub fn worst_course(steps: [Step], wait: Wait) -> List<Bool> {
     was_on =
       step.has_room else (step.offer.units + least[at + 1].if_running < least[next_chance].if_free)
     if not was_on { free_at = next_chance }
-    proof one_more_interval(steps, wait, course, was_on)
     course.push(was_on)
   }
 

@@ -20,35 +20,6 @@ spec fn Least.is_from(self, steps: [Step], wait: Wait, at: Int) -> Bool {
     and @if_free == least_from(steps, wait, at, false)
 }
 
-proof fn offers_the_same(steps: [Step], course: [Bool], other: [Bool], end: Int) {
-  require every at in 0..end { is_on_at(course, at) == is_on_at(other, at) }
-  claim offer_until(steps, course, end) == offer_until(steps, other, end)
-  decreases max(end, 0)
-
-  if end > 0 { offers_the_same(steps, course, other, end - 1) }
-}
-
-proof fn one_more_interval(steps: [Step], wait: Wait, course: [Bool], is_on: Bool) {
-  spec longer = course + [is_on]
-  claim offer_until(steps, longer, course.size) == offer_until(steps, course, course.size)
-  claim every at in 0..steps.size {
-    is_delayed(longer, wait, at)
-      == (is_delayed(course, wait, at)
-        or (turns_off(longer, course.size) and 0 < at - course.size < wait))
-  }
-
-  offers_the_same(steps, longer, course, course.size)
-  prove every at in 0..course.size { turns_off(longer, at) == turns_off(course, at) }
-}
-
-proof fn offers_nothing_while_off(steps: [Step], course: [Bool], start: Int, end: Int) {
-  require 0 <= start <= end <= steps.size and every at in start..end { not is_on_at(course, at) }
-  claim offer_until(steps, course, end) == offer_until(steps, course, start)
-  decreases end
-
-  if end > start { offers_nothing_while_off(steps, course, start, end - 1) }
-}
-
 proof fn offers_the_least_or_more(steps: [Step], wait: Wait, course: [Bool], at: Int) {
   require is_course(steps, wait, course) and 0 <= at <= steps.size
   require at == steps.size or not is_delayed(course, wait, at)
@@ -58,9 +29,6 @@ proof fn offers_the_least_or_more(steps: [Step], wait: Wait, course: [Bool], at:
 
   if turns_off(course, at) {
     free_at = min(at + wait, steps.size)
-    prove every i in at + 1..free_at { is_delayed(course, wait, i) }
-    prove every i in at..free_at { not course[i] }
-    offers_nothing_while_off(steps, course, at, free_at)
     offers_the_least_or_more(steps, wait, course, free_at)
   } else if at < steps.size {
     offers_the_least_or_more(steps, wait, course, at + 1)
@@ -74,10 +42,7 @@ proof fn courses_agree(steps: [Step], wait: Int, course: [Bool], other: [Bool], 
   claim every at in 0..end { course[at] == other[at] }
   decreases end
 
-  if end > 0 {
-    courses_agree(steps, wait, course, other, end - 1)
-    prove is_delayed(course, wait, end - 1) == is_delayed(other, wait, end - 1)
-  }
+  if end > 0 { courses_agree(steps, wait, course, other, end - 1) }
 }
 
 pub proof fn only_course_is_worst(steps: [Step], wait: Int, course: [Bool]) {
@@ -90,6 +55,5 @@ pub proof fn only_course_is_worst(steps: [Step], wait: Int, course: [Bool]) {
     }
   } by {
     courses_agree(steps, wait, course, other, steps.size)
-    offers_the_same(steps, course, other, steps.size)
   }
 }

@@ -80,7 +80,6 @@ fn survey(charger: Charger, limit: Amps, interval: Interval, loads: [Load]) -> L
     proof has_no_less_room(charger, limit, load, at_its_lightest(load))
     proof is_settled_by_readings(maybe, at)
     prove is_missing == maybe.is_missing(at)
-    prove (at < paused_until) == maybe.is_paused(at)
     steps.push(Step {
       has_room: if is_unknown { none } else { room > 0 },
       offer: if at < paused_until { 0 } else { room },
@@ -179,6 +178,7 @@ pub proof fn draws_no_less(
       some_draws.sum(amps => amps.units) <= more_draws.sum(amps => amps.units)
     }
   } by {
+    // The later course was already possible, so it offered at least as much as the worst one.
     adds_up_to_offer(maybe, worst, some_draws, known.size)
     adds_up_to_offer(narrowed, course, more_draws, known.size)
     was_already_possible(maybe, narrowed, course)

@@ -130,20 +130,8 @@ proof fn is_in_a_possible_state(maybe: Possible, course: [Bool], end: Int) {
     is_in_a_possible_state(maybe, course, at)
     prove every stop in 0..at {
       if turns_off(course, stop) { maybe.stops(stop) }
-    } by {
-      stops_for_a_reason(maybe, course, stop)
     }
-
-    prove is_on_at(course, at - 1) or is_delayed(course, maybe.delay(), at) or maybe.is_free(at)
   }
-}
-
-proof fn stops_for_a_reason(maybe: Possible, course: [Bool], stop: Int) {
-  require is_course(maybe.steps(), maybe.delay(), course) and turns_off(course, stop)
-  claim not maybe.has_room(stop)
-
-  prove not is_delayed(course, maybe.delay(), stop - 1)
-  prove not is_delayed(course, maybe.delay(), stop)
 }
 
 // A stop that's shown is the course's own, or else it begins a pause.
@@ -170,11 +158,7 @@ proof fn waits_no_longer(maybe: Possible, course: [Bool], draws: [Amps]) {
       amps == maybe.charger.room(maybe.limit, maybe.loads[at])
     }
   } by {
-    prove every i in 0..at { not maybe.is_missing(i) }
     prove every i in 0..at { course[i] == (draws[i] > 0) } by { is_settled_by_readings(maybe, i) }
-    prove every stop in 0..at { turns_off(course, stop) == stops_at(draws, stop) }
-    prove not is_delayed(course, maybe.delay(), at)
-    is_settled_by_readings(maybe, at)
   }
 }
 
@@ -183,18 +167,6 @@ proof fn is_back_after_a_delay(maybe: Possible, course: [Bool], draws: [Amps]) {
   claim every at, amps in draws {
     amps == maybe.charger.room(maybe.limit, maybe.loads[at])
       or any earlier in 0..at { at - earlier < maybe.delay() and not maybe.has_room(earlier) }
-  }
-
-  prove every stop in 0..draws.size {
-    if turns_off(course, stop) { not maybe.has_room(stop) }
-  } by {
-    stops_for_a_reason(maybe, course, stop)
-  }
-
-  prove every stop in 0..draws.size {
-    if maybe.hides_stop(stop) { not maybe.has_room(stop) }
-  } by {
-    is_settled_by_readings(maybe, stop)
   }
 }
 
@@ -219,13 +191,7 @@ proof fn replay_is_worst(maybe: Possible, draws: [Amps]) {
     is_settled_by_readings(maybe, at)
   }
 
-  prove every at in 0..draws.size { turns_off(course, at) == stops_at(draws, at) }
-  prove every at in 0..draws.size {
-    is_delayed(course, maybe.delay(), at) == is_waiting(maybe.charger, maybe.interval, draws, at)
-  }
-
   only_course_is_worst(maybe.steps(), maybe.delay(), course)
-  prove maybe.shows(course, draws)
 }
 
 // More readings can rule a state out, but can't add one.
