@@ -3,7 +3,7 @@
 ## Open questions
 - **Should a sparse batch of up to 16 blocks count as scattered too?** Today it's ordinary, and is never
   put off, since a logger that's filling in its dropouts sends such batches. But 8,000 at once, each with
-  16 readings 10 minutes apart, keep another logger waiting for about 7 seconds, against 1 beside
+  16 readings 10 minutes apart, keep another logger waiting for 7 to 11 seconds, against about 1 beside
   unbroken ones. Counting them would end that, but more honest loggers would get a 429.
 
 ## Rules that must always hold
