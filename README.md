@@ -22,6 +22,8 @@ session. The only way to shut a thief out is to delete the account, with all of 
 **A flood of any requests can still slow the server.** Scattered batches, whose readings fall in over 16
 blocks of 600 intervals, are saved one at a time, and any that come meanwhile get 429 and can be sent again.
 So a crowd of them holds up another logger no longer than as many ordinary batches do, allowing for noise.
+A batch of up to 16 blocks is never put off, so thousands of sparse ones at once can keep another logger
+waiting for about ten seconds.
 
 ## A small study
 ```sh
