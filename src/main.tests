@@ -1,5 +1,4 @@
-// These tests run the real server on a simulated network, disk and clock. Each scene begins on
-// 2027-03-01, just after 09:00 UTC.
+// These tests run the real server on a simulated network, disk and clock.
 import json
 import tasks
 import server/access_test { Customer }
@@ -9,49 +8,23 @@ import server/scenarios {
   wait,
 }
 import server/two_worlds
-import ./car { Car, CarFields }
-import ./charger { Charger, Delay }
+import ./car { CarFields }
+import ./charger { Charger }
 import ./homes { Home }
 import ./model
 import ./samples { hatchback, home, moment, wallbox }
 import ./study
 import ./units
-
-fn with_server(scenario: fn()) { scenarios.run(main, scenario) }
-
-fn sign_up(name: Str) -> TestClient {
-  as_user(name).with_login(anonymous().post("/join", "name={name}&password={name}+password", :form))
+import ./scenes/helpers {
+  batch, battery_log, car_study, finished_purges, half_full, key_for, logged_study, new_charger,
+  new_study, no_reading, one_dropout, quiet_hour, set_car, sign_up, slow_three_phase, verdict,
 }
+
+pub fn with_server(scenario: fn()) { scenarios.run(main, scenario) }
 
 fn log_in(name: Str) -> TestClient {
   as_user(name)
     .with_login(anonymous().post("/login", "name={name}&password={name}+password", :form))
-}
-
-// Creates a study, and returns its path.
-fn new_study(installer: TestClient, settings: study.Settings = home()) -> Text {
-  "/studies/{installer.post("/studies", json.encode(settings)).text_at("id")}"
-}
-
-// Adds a charger to the study at `path`, and returns the charger's path.
-fn new_charger(installer: TestClient, path: Str, model: Charger = wallbox()) -> Text {
-  "{path}/chargers/{installer.post("{path}/chargers", json.encode(model)).text_at("id")}"
-}
-
-// A client with a new key to the study at `path`.
-fn key_for(installer: TestClient, path: Str, holder: Str) -> TestClient {
-  key = installer.post("{path}/keys/{holder}", "").text_at("key")
-  as_user("{installer.name}-{holder}").with_header("authorization", "Bearer {key}")
-}
-
-// A body with evenly spaced readings from `first`. Each of `loads` is like "5,0,null".
-fn batch(first: Str, loads: [Str], apart: Duration = 15m) -> Text {
-  var readings = List<Text>()
-  for index, load in loads {
-    readings.push("\{\"at\":\"{moment(first) + apart * index}\",\"amps\":[{load}]}")
-  }
-
-  "\{\"readings\":[{readings.join(",")}]}"
 }
 
 test "a study is saved once for each idempotency key, and survives a crash" with scenarios {
@@ -177,11 +150,6 @@ test "a study can be deleted once, and others keep their readings" with scenario
   })
 }
 
-// A scene can't list a table on disk, but the store's rules only let a purge end with no readings.
-fn finished_purges(since: scenarios.Checkpoint) -> Int {
-  since.log_lines().count(line => line.contains("purge: removed all readings"))
-}
-
 test "a deleted study's readings are purged, even if the power fails meanwhile" with scenarios {
   with_server(() => {
     ann = sign_up("ann")
@@ -275,11 +243,6 @@ test "chargers that are added at once are all kept, up to 20" with scenarios {
     expect statuses.sorted() == [201, 201, 409]
     expect ann.get("{path}/chargers").int_at("chargers.size") == 20
   })
-}
-
-fn set_car(installer: TestClient, path: Str, car: Car = hatchback()) {
-  reply = installer.put("{path}/car", json.encode(car))
-  expect reply.status() == 200 and reply.body == json.encode(car)
 }
 
 test "a study's one car is saved, replaced and removed, and goes with its study" with scenarios {
@@ -422,32 +385,6 @@ test "a car, a charger and a setting that are saved at once are all kept" with s
   })
 }
 
-// A study of home() whose first night is quiet, whose second has a heater on phase 2 for a quarter
-// of an hour, and whose third has a gap on phase 3.
-fn logged_study(installer: TestClient) -> Text {
-  path = new_study(installer)
-  quiet = List.filled(8, "5,5,5"[..])
-  var heater = copy quiet, gap = copy quiet
-  heater[3] = "5,20,5"
-  gap[7] = "5,5,null"
-  for (evening, loads) in [("01", quiet), ("02", heater), ("03", gap)] {
-    expect installer.post("{path}/readings", batch("2027-02-{evening}T23:00:00Z", loads)).status()
-      == 204
-  }
-
-  path
-}
-
-fn slow_three_phase() -> Charger {
-  Charger {
-    ..wallbox(),
-    name: "11 kW",
-    phases: [1, 2, 3],
-    max_amps: 16,
-    restart_delay_seconds: 3600,
-  }
-}
-
 test "an installer compares chargers, night by night" with scenarios {
   with_server(() => {
     ann = sign_up("ann")
@@ -520,7 +457,7 @@ test "a supply of one or two phases is reported on just those" with scenarios {
     night = ann.get("{path}/nights/2027-02-01")
     expect night.json_at("house_amps.0") == "[{load}]"
     expect night.json_at("chargers.0.energy_kwh") == "9.200"
-    expect ann.get("{path}/summary").text_at("chargers.0.verdict")
+    expect verdict(ann, path)
       == "You would have had your 7 kWh on 1 of 3 nights. We can't tell about 2 nights with gaps in the log."
     expect ann.get("{path}/peaks").int_at("phases.size") == phases
     expect ann.post("{path}/readings", batch("2027-02-03T23:00:00Z", ["{load},1"])).status() == 400
@@ -591,48 +528,6 @@ test "a gap beside a change of the clocks still makes its night a gap" with scen
   })
 }
 
-// Three nights of an hour from a Thursday, with an 11 kW charger and this car. The house draws 2 A
-// on each phase on Friday.
-fn car_study(
-  installer: TestClient,
-  car: Car,
-  thursday: [Str],
-  delay: Delay = 0,
-  saturday: [Str] = quiet_hour,
-) -> Text {
-  path = new_study(installer, study.Settings {
-    ..home(),
-    first_day: samples.date("2026-12-03"),
-    last_day: samples.date("2026-12-06"),
-    leave: samples.clock("00:00"),
-    need_kwh: 5,
-  })
-
-  candidate = Charger { ..wallbox(), phases: [3, 1, 2], max_amps: 16, restart_delay_seconds: delay }
-  _ = new_charger(installer, path, candidate)
-  for (evening, loads) in [("03", thursday), ("04", quiet_hour), ("05", saturday)] {
-    expect installer.post("{path}/readings", batch("2026-12-{evening}T23:00:00Z", loads)).status()
-      == 204
-  }
-
-  set_car(installer, path, car)
-  path
-}
-
-const quiet_hour: [Str] = ["2,2,2", "2,2,2", "2,2,2", "2,2,2"]
-
-// How each night went for the first charger's battery.
-fn battery_log(installer: TestClient, path: Str) -> List<Text> {
-  listed = installer.get("{path}/nights")
-  List.filled_by(listed.int_at("nights.size"), at => {
-    [arrive, leave, need, outcome, full_at] = [
-      "arrive_kwh", "leave_kwh", "need_kwh", "outcome", "full_at",
-    ].map(field => listed.json_at("nights.{at}.chargers.0.{field}").replace("\"", ""))
-      else panic("there are five")
-    "{arrive} to {leave} for {need}: {outcome}, full at {full_at}"
-  })
-}
-
 test "a car's battery is followed from night to night, also after a restart" with scenarios {
   with_server(() => {
     ann = sign_up("ann")
@@ -648,7 +543,7 @@ test "a car's battery is followed from night to night, also after a restart" wit
       expect compared.json_at("chargers.0.energy_kwh") == "33.120"
       expect compared.int_at("chargers.0.nights_full") == 0
       expect compared.json_at("chargers.0.shortfall_kwh") == "5.920"
-      expect ann.get("{path}/summary").text_at("chargers.0.verdict")
+      expect verdict(ann, path)
         == "You would have had enough for the next day's driving on 2 of 3 nights."
 
       kill()
@@ -677,11 +572,6 @@ test "a car stops charging when it's full" with scenarios {
     expect ann.get("{path}/comparison").int_at("chargers.0.nights_full") == 2
   })
 }
-
-fn half_full() -> Car { CarFields { ..hatchback(), start_kwh: 20 } }
-
-const one_dropout: [Str] = ["2,2,2", "2,null,2", "2,2,2", "2,2,2"]
-const no_reading: Str = "null,null,null"
 
 // How Thursday's charging went. Both night reports have to agree on it.
 fn thursday_log(installer: TestClient, path: Str) -> Text {
@@ -959,10 +849,6 @@ test "a homeowner can try another day's driving, and sees none of the car's figu
       == `{"name":"12 Elm Road","need_kwh":null,"chargers":[{"name":"Wallbox","nights_met":2,"nights":3,`
         + `"verdict":"You would have had enough for the next day's driving on 2 of 3 nights."}]}`
   })
-}
-
-fn verdict(client: TestClient, path: Str, query: Str = "") -> Text {
-  client.get("{path}/summary{query}").text_at("chargers.0.verdict")
 }
 
 const one_gap: Str = "We can't tell about 1 night with gaps in the log."
