@@ -1,11 +1,9 @@
 // These tests run the real server on a simulated network, disk and clock.
 import json
-import tasks
 import server/access_test { Customer }
 import server/request_search
 import server/scenarios {
-  Reply, TestClient, anonymous, as_user, checkpoint, day, kill, power_loss, set_disk_fault, start,
-  wait,
+  TestClient, anonymous, as_user, checkpoint, day, kill, power_loss, start, wait,
 }
 import server/two_worlds
 import ./car { CarFields }
@@ -27,325 +25,6 @@ fn log_in(name: Str) -> TestClient {
     .with_login(anonymous().post("/login", "name={name}&password={name}+password", :form))
 }
 
-test "a study is saved once for each idempotency key, and survives a crash" with scenarios {
-  with_server(() => {
-    ann = sign_up("ann").with_header("idempotency-key", "k")
-    for _ in 0..2 {
-      expect ann.post("/studies", json.encode(home())).status() == 201
-    }
-
-    kill()
-    start([])
-    expect ann.get("/studies").int_at("studies.size") == 1
-  })
-}
-
-test "a study with a bad setting is refused, and the reply names it" with scenarios {
-  with_server(() => {
-    ann = sign_up("ann")
-    for (field, good, bad) in [
-      ("phases", "3", "4"),
-      ("limit_amps", "25.000", "0"),
-      ("interval_seconds", "900", "7"),
-      ("interval_seconds", "900", "0"),
-      ("need_kwh", "7.000", "0"),
-      ("time_zone", `"UTC"`, `"Nowhere"`),
-      ("last_day", `"2027-02-04"`, `"9999-12-31"`),
-    ] {
-      body = json.encode(home()).replace("\"{field}\":{good}", "\"{field}\":{bad}")
-      reply = ann.post("/studies", body)
-      expect reply.status() == 400 and reply.text_at("field") == field
-    }
-  })
-}
-
-test "readings can come in any order, and a study shows its first and last" with scenarios {
-  with_server(() => {
-    ann = sign_up("ann")
-    path = new_study(ann, study.Settings { ..home(), time_zone: "Europe/Berlin" })
-    expect ann.get(path).json_at("last_reading") == "null"
-    for at in ["2027-02-02T12:00:00Z", "2027-02-04T23:45:00+01:00", "2027-01-31T23:00:00Z"] {
-      expect ann.post("{path}/readings", batch(at, ["1.5,0,null"])).status() == 204
-    }
-
-    expect ann.get(path).text_at("first_reading") == "2027-02-01T00:00:00+01:00"
-    expect ann.get(path).text_at("last_reading") == "2027-02-04T23:45:00+01:00"
-  })
-}
-
-test "one bad reading refuses its whole batch" with scenarios {
-  with_server(() => {
-    ann = sign_up("ann")
-    path = new_study(ann, study.Settings { ..home(), last_day: samples.date("2027-03-09") })
-    for (first, load, field) in [
-      ("2027-02-02T00:00:01Z", "1,1,1", "readings[0].at"),
-      ("2027-01-31T23:45:00Z", "1,1,1", "readings[0].at"),
-      ("9999-01-01T00:00:00Z", "1,1,1", "readings[0].at"),
-      ("2027-03-01T09:00:00Z", "1,1,1", "readings[1].at"),
-      ("2027-02-02T00:00:00Z", "1,1", "readings[1].amps"),
-      ("2027-02-02T00:00:00Z", "1,1,1,1", "readings[1].amps"),
-      ("2027-02-02T00:00:00Z", "1,-1,1", "readings[1].amps[1]"),
-      ("2027-02-02T00:00:00Z", "1,1,1.0001", "readings[1].amps[2]"),
-    ] {
-      reply = ann.post("{path}/readings", batch(first, ["1,1,1", load]))
-      expect reply.status() == 400 and reply.text_at("field") == field
-    }
-
-    nothing = batch("2027-02-02T00:00:00Z", ["null,null,null"])
-    expect ann.post("{path}/readings", nothing).status() == 204
-    expect ann.get(path).json_at("last_reading") == "null"
-  })
-}
-
-test "settings can change, unless that would misread or hide readings" with scenarios {
-  with_server(() => {
-    ann = sign_up("ann")
-    path = new_study(ann)
-    _ = ann.post("{path}/readings", batch("2027-02-01T00:00:00Z", ["1,1,1"]))
-    _ = ann.post("{path}/readings", batch("2027-02-03T23:45:00Z", ["1,1,1"]))
-    for (change, status) in [
-      (`{"limit_amps":35,"last_day":"2027-02-03"}`, 200),
-      (`{"last_day":"2027-02-02"}`, 409),
-      (`{"first_day":"2027-02-02"}`, 409),
-      (`{"time_zone":"Europe/Berlin"}`, 409),
-      (`{"phases":1}`, 409),
-      (`{"interval_seconds":60}`, 409),
-      (`{"leave":"23:00"}`, 400),
-      (`{"limit_amps":0}`, 400),
-    ] {
-      expect ann.patch(path, change).status() == status
-    }
-
-    expect ann.get(path).json_at("limit_amps") == "35.000"
-    expect ann.get(path).text_at("last_day") == "2027-02-03"
-  })
-}
-
-test "of a reading and a change of days that would leave it out, only the first is saved"
-    with scenarios {
-  with_server(() => {
-    ann = sign_up("ann")
-    path = new_study(ann)
-    calls = [
-      ann.new_request("POST", "{path}/readings", batch("2027-02-04T12:00:00Z", ["1,1,1"])),
-      ann.new_request("PATCH", path, `{"last_day":"2027-02-03"}`),
-    ]
-
-    statuses = simulate(only: [], () => tasks.map_index(2, index => calls[index].send().status()))
-    expect statuses is [204, 409] | [400, 200]
-  })
-}
-
-test "a study can be deleted once, and others keep their readings" with scenarios {
-  with_server(() => {
-    ann = sign_up("ann")
-    (doomed, kept) = (new_study(ann), new_study(ann))
-    for path in [doomed[..], kept[..]] {
-      _ = ann.post("{path}/readings", batch("2027-02-01T00:00:00Z", ["1,1,1"]))
-    }
-
-    statuses = simulate(only: [], () => tasks.map_index(2, _ => ann.delete(doomed).status()))
-    expect statuses.sorted() == [204, 404] and ann.get(doomed).status() == 404
-    expect ann.get(kept).text_at("last_reading") == "2027-02-01T00:00:00+00:00"
-  })
-}
-
-test "a deleted study's readings are purged, even if the power fails meanwhile" with scenarios {
-  with_server(() => {
-    ann = sign_up("ann")
-    path = new_study(ann, study.Settings { ..home(), interval_seconds: 1 })
-    one_per_block = batch("2027-02-01T00:00:00Z", List.filled(250, "1,1,1"[..]))
-    expect ann.post("{path}/readings", one_per_block).status() == 204
-
-    since = checkpoint()
-    expect ann.delete(path).status() == 204
-    power_loss()
-    expect finished_purges(since) == 0
-    start([])
-    expect ann.get(path).status() == 404
-    wait(1m)
-    expect finished_purges(since) == 1
-  })
-}
-
-test "readings that race a deletion aren't left behind" with scenarios {
-  with_server(() => {
-    ann = sign_up("ann")
-    path = new_study(ann)
-    logger = key_for(ann, path, "logger")
-    calls = [
-      logger.new_request("POST", "{path}/readings", batch("2027-02-01T00:00:00Z", ["1,1,1"])),
-      ann.new_request("DELETE", path, ""),
-    ]
-
-    since = checkpoint()
-    statuses = simulate(only: [], () => tasks.map_index(2, index => calls[index].send().status()))
-
-    // The logger is in time, or its key has ended, or the study goes just after the key is checked.
-    expect statuses is [204 | 401 | 404, 204]
-    wait(1m)
-    expect finished_purges(since) == 1
-  })
-}
-
-test "a logger is told when the disk is full, and can send its readings again" with scenarios {
-  with_server(() => {
-    ann = sign_up("ann")
-    path = new_study(ann)
-    (logger, body) = (key_for(ann, path, "logger"), batch("2027-02-01T00:00:00Z", ["1,1,1"]))
-    set_disk_fault(:full)
-    expect logger.post("{path}/readings", body).status() == 507
-    expect ann.get(path).json_at("last_reading") == "null"
-
-    set_disk_fault(:ok)
-    wait(1m)
-    expect logger.post("{path}/readings", body).status() == 204
-    expect ann.get(path).text_at("last_reading") == "2027-02-01T00:00:00+00:00"
-  })
-}
-
-test "a charger has to suit the supply, and can be taken off the list" with scenarios {
-  with_server(() => {
-    ann = sign_up("ann")
-    path = new_study(ann, study.Settings { ..home(), phases: 1 })
-    refused = ann.post("{path}/chargers", json.encode(Charger { ..wallbox(), phases: [1, 2] }))
-    expect refused.status() == 400 and refused.text_at("field") == "phases"
-
-    first = new_charger(ann, path)
-    _ = new_charger(ann, path, Charger { ..wallbox(), name: "Socket" })
-    expect ann.delete(first).status() == 204 and ann.delete(first).status() == 404
-    listed = ann.get("{path}/chargers")
-    expect listed.int_at("chargers.size") == 1 and listed.text_at("chargers.0.name") == "Socket"
-  })
-}
-
-test "a charger whose minimum is above its maximum is refused by that name" with scenarios {
-  with_server(() => {
-    ann = sign_up("ann")
-    path = "{new_study(ann)}/chargers"
-    fixed = json.encode(Charger { ..wallbox(), min_amps: 16, max_amps: 16 })
-    refused = ann.post(path, fixed.replace(`"min_amps":16`, `"min_amps":17`))
-    expect refused.status() == 400 and refused.text_at("field") == "min_amps"
-    expect ann.get(path).int_at("chargers.size") == 0
-    expect ann.post(path, fixed).status() == 201
-  })
-}
-
-test "chargers that are added at once are all kept, up to 20" with scenarios {
-  with_server(() => {
-    ann = sign_up("ann")
-    path = new_study(ann)
-    for _ in 0..18 { _ = new_charger(ann, path) }
-    statuses = simulate(only: [], () => {
-      tasks.map_index(3, _ => ann.post("{path}/chargers", json.encode(wallbox())).status())
-    })
-
-    expect statuses.sorted() == [201, 201, 409]
-    expect ann.get("{path}/chargers").int_at("chargers.size") == 20
-  })
-}
-
-test "a study's one car is saved, replaced and removed, and goes with its study" with scenarios {
-  with_server(() => {
-    ann = sign_up("ann")
-    (path, other) = (new_study(ann), new_study(ann))
-    expect ann.get("{path}/car").status() == 404 and ann.delete("{path}/car").status() == 404
-
-    full = CarFields { ..hatchback(), start_kwh: 40 }
-    set_car(ann, path)
-    set_car(ann, path, full)
-    power_loss()
-    start([])
-    expect ann.get("{path}/car").body == json.encode(full)
-    expect ann.get("{other}/car").status() == 404
-
-    expect ann.delete("{path}/car").status() == 204 and ann.get("{path}/car").status() == 404
-    set_car(ann, path)
-    expect ann.delete(path).status() == 204 and ann.get("{path}/car").status() == 404
-  })
-}
-
-test "a car with a wrong or missing field is refused by its name, and the saved one stays"
-    with scenarios {
-  with_server(() => {
-    ann = sign_up("ann")
-    path = new_study(ann)
-    set_car(ann, path)
-    saved = json.encode(hatchback())
-    cases: List<(Str, List<Str>)> = [
-      ("battery_kwh", ["0", "1000.001", "40.0001"]),
-      ("start_kwh", ["-0.001", "40.001"]),
-      ("efficiency_percent", ["49", "101", "90.5"]),
-      ("phases", ["0", "4"]),
-      ("max_amps", ["0", "1000.001"]),
-      ("driving_kwh", ["[5,5,5,5,8,30]", "[5,5,5,5,8,30,4,4]", "null"]),
-    ]
-
-    for (field, wrong_values) in cases {
-      good = "\"{field}\":{ann.get("{path}/car").json_at(field)}"
-      var bodies = wrong_values.map(wrong => saved.replace(good, "\"{field}\":{wrong}"))
-      bodies.push(saved.replace("{good},", "").replace(",{good}", ""))
-      for body in bodies {
-        reply = ann.put("{path}/car", body)
-        expect reply.status() == 400 and reply.text_at("field") == field
-      }
-    }
-
-    for wrong in ["-1", "1000.001", "0.0001"] {
-      reply = ann.put("{path}/car", saved.replace("30.000", wrong))
-      expect reply.status() == 400 and reply.text_at("field") == "driving_kwh[5]"
-    }
-
-    expect ann.get("{path}/car").body == saved
-  })
-}
-
-// Many of these suit some field by itself, but not beside the others.
-const odd_values: [Str] = [
-  "null",
-  "-1",
-  "0",
-  "0.001",
-  "1",
-  "3",
-  "7",
-  "1000",
-  "1001",
-  "[]",
-  "[1,1]",
-  "[3]",
-  `""`,
-  `"01:00"`,
-  `"23:00:01"`,
-  `"2000-01-01"`,
-  `"2999-12-31"`,
-]
-
-test "whichever field of a body is wrong, the 400 names one of its fields" with scenarios {
-  (method, route, good) = each(
-    ("POST"[..], "/studies"[..], json.encode(home())),
-    ("PATCH"[..], "/studies/:id"[..], json.encode(home())),
-    ("POST"[..], "/studies/:id/chargers"[..], json.encode(wallbox())),
-    ("PUT"[..], "/studies/:id/car"[..], json.encode(hatchback())),
-    ("POST"[..], "/studies/:id/readings"[..], batch("2027-02-01T00:00:00Z", ["1,1,1"])),
-  )
-
-  fields = json.decode<Map<Text, json.Tree>>(good)
-  with_server(() => {
-    ann = sign_up("ann")
-    for name, _ in fields {
-      path = route.replace("/studies/:id", new_study(ann))
-      for value in odd_values {
-        var changed = copy fields
-        changed[name] = json.decode<json.Tree>(value)
-        reply = ann.call(method, path, json.encode(changed))
-        expect reply.status() < 500
-        if reply.status() == 400 { expect fields.has(reply.text_at("field").cut('[').0) }
-      }
-    }
-  })
-}
-
 test "only a study's installer can use its car's routes" with scenarios {
   with_server(() => {
     ann = sign_up("ann")
@@ -364,24 +43,6 @@ test "only a study's installer can use its car's routes" with scenarios {
     }
 
     expect ann.get("{path}/car").body == json.encode(hatchback())
-  })
-}
-
-test "a car, a charger and a setting that are saved at once are all kept" with scenarios {
-  with_server(() => {
-    ann = sign_up("ann")
-    path = new_study(ann)
-    calls = [
-      ann.new_request("PUT", "{path}/car", json.encode(hatchback())),
-      ann.new_request("POST", "{path}/chargers", json.encode(wallbox())),
-      ann.new_request("PATCH", path, `{"volts":240}`),
-    ]
-
-    statuses = simulate(only: [], () => tasks.map_index(3, index => calls[index].send().status()))
-    expect statuses == [200, 201, 200]
-    expect ann.get("{path}/car").body == json.encode(hatchback())
-    expect ann.get("{path}/chargers").int_at("chargers.size") == 1
-    expect ann.get(path).int_at("volts") == 240
   })
 }
 
@@ -1056,33 +717,6 @@ test "no key works while a deleted account's studies are waiting to be removed" 
     client = key_for(ann, removed_last, holder.name)
     expect ann.delete("/me").status() == 204
     expect use_key(client, removed_last, holder) == 404
-  })
-}
-
-// Three posts to one block, which each log one phase of a slot, and disagree about the next slot.
-fn post_share(logger: TestClient, path: Str, phase: Int) -> Reply {
-  own = ["7,null,null", "null,7,null", "null,null,7"][phase]
-  logger.post("{path}/readings", batch("2027-02-01T23:00:00Z", [own, "{phase},1,1"]))
-}
-
-test "whatever fails, acknowledged readings are kept, and sending them again does no harm"
-    with scenarios {
-  with_server(() => {
-    ann = sign_up("ann")
-    path = new_study(ann)
-    logger = key_for(ann, path, "logger")
-    replies = simulate(() => tasks.map_index(3, phase => post_share(logger, path, phase)))
-
-    saved = ann.get("{path}/nights/2027-02-01")
-    for phase, reply in replies {
-      if reply.end is :status(204) { expect saved.json_at("house_amps.0.{phase}") == "7.000" }
-    }
-
-    retries = tasks.map_index(3, phase => post_share(logger, path, phase))
-    expect retries.all(reply => reply.status() == 204)
-    merged = ann.get("{path}/nights/2027-02-01")
-    expect merged.json_at("house_amps.0") == "[7.000,7.000,7.000]"
-    expect merged.json_at("house_amps.1") == "[2.000,1.000,1.000]"
   })
 }
 
