@@ -3,7 +3,7 @@ import json
 import server/scenarios
 import /src/main { with_server }
 import /src/samples { hatchback, home, wallbox }
-import ./helpers { batch, new_study, sign_up }
+import ./helpers { batch, car_study, half_full, new_study, quiet_hour, sign_up }
 
 // Many of these suit some field by itself, but not beside the others.
 const odd_values: [Str] = [
@@ -47,6 +47,20 @@ test "whichever field of a body is wrong, the 400 names one of its fields" with 
         expect reply.status() < 500
         if reply.status() == 400 { expect fields.has(reply.text_at("field").cut('[').0) }
       }
+    }
+  })
+}
+
+test "a charger's range is checked before its study is looked up, and a car's charge after"
+    with scenarios {
+  with_server(() => {
+    (ann, bo) = (sign_up("ann"), sign_up("bo"))
+    charger = json.encode(wallbox()).replace("6.000", "17").replace("32.000", "16")
+    car = json.encode(half_full()).replace("20.000", "41")
+    for path in [car_study(ann, half_full(), quiet_hour), "/studies/nothing"] {
+      refused = bo.post("{path}/chargers", charger)
+      expect refused.status() == 400 and refused.text_at("field") == "min_amps"
+      expect bo.put("{path}/car", car).status() == 404
     }
   })
 }

@@ -5,7 +5,20 @@ import /src/charger { Charger }
 import /src/main { with_server }
 import /src/samples { hatchback, wallbox }
 import ./helpers {
-  battery_log, car_study, new_charger, new_study, quiet_hour, set_car, sign_up, verdict,
+  battery_log, car_study, half_full, new_charger, new_study, quiet_hour, set_car, sign_up, verdict,
+}
+
+// One field of each night's result for the first charger.
+fn each_night(installer: TestClient, path: Str, field: Str) -> List<Text> {
+  listed = installer.get("{path}/nights")
+  List.filled_by(listed.int_at("nights.size"), at => {
+    listed.json_at("nights.{at}.chargers.0.{field}").replace("\"", "")
+  })
+}
+
+fn worst_nights(installer: TestClient, path: Str) -> List<Text> {
+  compared = installer.get("{path}/comparison")
+  [0, 1].map(index => compared.json_at("chargers.{index}.worst_night_kwh"))
 }
 
 test "a car's battery is followed from night to night, also after a restart" with scenarios {
@@ -32,6 +45,23 @@ test "a car's battery is followed from night to night, also after a restart" wit
   })
 }
 
+test "a battery starts from the first day, even if that's changed" with scenarios {
+  with_server(() => {
+    ann = sign_up("ann")
+    path = car_study(ann, half_full(), quiet_hour)
+    _ = ann.patch(path, `{"first_day":"2026-12-02"}`)
+    expect battery_log(ann, path) == [
+      "20.000 to 20.000 for 5.000: gap, full at null",
+      "15.000 to 26.040 for 8.000: met, full at null",
+      "18.040 to 29.080 for 30.000: short, full at null",
+      "0.000 to 11.040 for 4.000: met, full at null",
+    ]
+
+    _ = ann.patch(path, `{"first_day":"2026-12-03"}`)
+    expect each_night(ann, path, "arrive_kwh") == ["20.000", "23.040", "4.080"]
+  })
+}
+
 test "a car stops charging when it's full" with scenarios {
   with_server(() => {
     ann = sign_up("ann")
@@ -50,6 +80,19 @@ test "a car stops charging when it's full" with scenarios {
     expect thursday.int_at("chargers.0.interruptions") == 0
     expect ann.get("{path}/nights/2026-12-04").json_at("chargers.0.energy_kwh") == "8.889"
     expect ann.get("{path}/comparison").int_at("chargers.0.nights_full") == 2
+  })
+}
+
+test "a night can be short though the car leaves full" with scenarios {
+  with_server(() => {
+    ann = sign_up("ann")
+    path = car_study(ann, CarFields { ..hatchback(), battery_kwh: 10, start_kwh: 10 }, quiet_hour)
+    expect each_night(ann, path, "outcome") == ["met", "short", "met"]
+    expect each_night(ann, path, "energy_kwh") == ["0.000", "8.000", "10.000"]
+    compared = ann.get("{path}/comparison")
+    expect compared.int_at("chargers.0.nights_full") == 3
+    expect compared.json_at("chargers.0.shortfall_kwh") == "20.000"
+    expect compared.json_at("chargers.0.worst_night_kwh") == "null"
   })
 }
 
@@ -75,9 +118,28 @@ test "a car's own phases and maximum limit its charger" with scenarios {
   })
 }
 
-fn worst_nights(installer: TestClient, path: Str) -> List<Text> {
-  compared = installer.get("{path}/comparison")
-  [0, 1].map(index => compared.json_at("chargers.{index}.worst_night_kwh"))
+test "a car that can't charge takes nothing, and is only full if it arrives so" with scenarios {
+  with_server(() => {
+    ann = sign_up("ann")
+    weak = CarFields { ..hatchback(), start_kwh: 40, max_amps: 5 }
+    path = car_study(ann, weak, ["2,2,2", "null,2,2", "2,2,2", "2,2,2"])
+    for (evening, outcome, full_at) in [
+      ("2026-12-03", "gap", `"2026-12-03T23:00:00+00:00"`),
+      ("2026-12-04", "met", "null"),
+    ] {
+      night = ann.get("{path}/nights/{evening}")
+      expect night.json_at("chargers.0.amps") == "[0.000,0.000,0.000,0.000]"
+      expect night.json_at("chargers.0.energy_kwh") == "0.000"
+      expect night.int_at("chargers.0.interruptions") == 0
+      expect night.text_at("chargers.0.outcome") == outcome
+      expect night.json_at("chargers.0.full_at") == full_at
+    }
+
+    compared = ann.get("{path}/comparison")
+    expect compared.int_at("chargers.0.nights_full") == 0
+    expect compared.json_at("chargers.0.shortfall_kwh") == "2.000"
+    expect compared.json_at("chargers.0.worst_night_kwh") == "0.000"
+  })
 }
 
 test "a night on which the car left full isn't a charger's worst" with scenarios {

@@ -47,6 +47,8 @@ test "chargers that are added at once are all kept, up to 20" with scenarios {
 
     expect statuses.sorted() == [201, 201, 409]
     expect ann.get("{path}/chargers").int_at("chargers.size") == 20
+    refused = ann.post("{path}/chargers", json.encode(wallbox()))
+    expect refused.status() == 409 and refused.text_at("error") == "too_many_chargers"
   })
 }
 

@@ -5,7 +5,10 @@ import /src/main { with_server }
 import /src/samples { home, wallbox }
 import /src/study
 import /src/units
-import ./helpers { batch, logged_study, new_charger, new_study, sign_up, slow_three_phase, verdict }
+import ./helpers {
+  batch, car_study, half_full, logged_study, new_charger, new_study, quiet_hour, sign_up,
+  slow_three_phase, verdict,
+}
 
 test "an installer compares chargers, night by night" with scenarios {
   with_server(() => {
@@ -83,6 +86,17 @@ test "a supply of one or two phases is reported on just those" with scenarios {
       == "You would have had your 7 kWh on 1 of 3 nights. We can't tell about 2 nights with gaps in the log."
     expect ann.get("{path}/peaks").int_at("phases.size") == phases
     expect ann.post("{path}/readings", batch("2027-02-03T23:00:00Z", ["{load},1"])).status() == 400
+  })
+}
+
+test "hours that begin before noon belong to the day before" with scenarios {
+  with_server(() => {
+    ann = sign_up("ann")
+    path = car_study(ann, half_full(), quiet_hour)
+    _ = ann.patch(path, `{"plug_in":"11:45","leave":"17:00"}`)
+    expect ann.get("{path}/nights/2026-12-03").text_at("start") == "2026-12-04T11:45:00+00:00"
+    _ = ann.patch(path, `{"plug_in":"12:00"}`)
+    expect ann.get("{path}/nights/2026-12-03").text_at("start") == "2026-12-03T12:00:00+00:00"
   })
 }
 

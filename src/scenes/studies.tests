@@ -5,7 +5,9 @@ import server/scenarios { checkpoint, kill, power_loss, start, wait }
 import /src/main { with_server }
 import /src/samples { hatchback, home, wallbox }
 import /src/study
-import ./helpers { batch, finished_purges, key_for, new_study, sign_up }
+import ./helpers {
+  batch, car_study, finished_purges, half_full, key_for, new_study, quiet_hour, sign_up,
+}
 
 test "a study is saved once for each idempotency key, and survives a crash" with scenarios {
   with_server(() => {
@@ -39,6 +41,28 @@ test "a study with a bad setting is refused, and the reply names it" with scenar
   })
 }
 
+test "studies are listed a page at a time" with scenarios {
+  with_server(() => {
+    ann = sign_up("ann")
+    paths = List.filled_by(3, _ => car_study(ann, half_full(), quiet_hour))
+    first = ann.get("/studies?limit=2")
+    second = ann.get("/studies?limit=2&from={first.text_at("next")}")
+    expect first.int_at("studies.size") == 2
+    expect second.int_at("studies.size") == 1 and second.json_at("next") == "null"
+    ids = [
+      first.text_at("studies.0.id"),
+      first.text_at("studies.1.id"),
+      second.text_at("studies.0.id"),
+    ]
+    expect ids.map(id => "/studies/{id}").sorted() == paths.sorted()
+
+    for limit in [0, 201] {
+      reply = ann.get("/studies?limit={limit}")
+      expect reply.status() == 400 and reply.text_at("field") == "limit"
+    }
+  })
+}
+
 test "settings can change, unless that would misread or hide readings" with scenarios {
   with_server(() => {
     ann = sign_up("ann")
@@ -60,6 +84,20 @@ test "settings can change, unless that would misread or hide readings" with scen
 
     expect ann.get(path).json_at("limit_amps") == "35.000"
     expect ann.get(path).text_at("last_day") == "2027-02-03"
+  })
+}
+
+test "a setting that can't be changed says why" with scenarios {
+  with_server(() => {
+    ann = sign_up("ann")
+    path = car_study(ann, half_full(), quiet_hour)
+    for (change, code) in [
+      (`{"phases":1}`, "fixed_setting"),
+      (`{"first_day":"2026-12-04"}`, "readings_left_out"),
+    ] {
+      reply = ann.patch(path, change)
+      expect reply.status() == 409 and reply.text_at("error") == code
+    }
   })
 }
 
