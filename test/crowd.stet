@@ -3,50 +3,35 @@ import exec
 import json { Json }
 import tasks
 import web
-import ./built_server { Made, sign_up, start, with_token }
+import ./built_server { sign_up, start, with_token }
+import ./posting { Batch, block_length, new_study }
 
-const home: Str = `
-  {"name": "12 Elm Road", "time_zone": "UTC", "phases": 1, "volts": 230,
-  "limit_amps": 25, "interval_seconds": 1, "first_day": "2025-01-01", "last_day": "2025-02-15",
-  "plug_in": "23:00", "leave": "07:00", "need_kwh": 20}
-  `
-
-const first_moment = Moment.from_seconds(1_735_689_600)
 const batch_size = 2_000
 const crowd_size = 40
 const longest_wait_in_blocks = 6 * batch_size
-const noise = 2s  // The other scripts share this machine.
+const max_ordinary_blocks = 16  // A batch that falls in more blocks is scattered.
+const noise = 2s                // The other scripts share this machine.
 
-data Reading is Json { at: Moment, amps: [Int; 1] }
-data Batch is Json { readings: List<Reading> }
 data Issued is Json { key: Text }
 
 // Someone who can post readings to a study.
 data Poster { api: web.Client, id: Text }
 
 fn logger_of_new_study(installer: web.Client) -> Poster {
-  id = installer.post_json<Made>("/studies", home).id
+  id = new_study(installer)
   key = installer.post_json<Issued>("/studies/{id}/keys/logger", `{}`).key
   Poster { api: with_token(key), id }
 }
 
 fn batch(size: Int, apart: Duration) -> Batch {
-  readings = List.filled_by(size, index => Reading { at: first_moment + apart * index, amps: [5] })
-  Batch { readings }
-}
-
-fn Batch.blocks(self) -> Int {
-  Set.of(@readings.map(reading => reading.at.seconds() / 600)).size
+  Batch.at(List.filled_by(size, index => apart * index))
 }
 
 data Post { status: Int, sent: MonotonicTime, answered: MonotonicTime }
 
 fn Poster.post(self, readings: Batch) -> Post {
-  body = json.encode(readings)
-  request = web.Request { method: "POST", headers: [("connection", "close")], body: :json(body) }
   sent = Clock.monotonic()
-  status =
-    @api.send("/studies/{@id}/readings", request).status() else panic("the server didn't answer")
+  status = posting.post(@api, @id, readings, headers: [("connection", "close")])
   Post { status, sent, answered: Clock.monotonic() }
 }
 
@@ -82,7 +67,7 @@ fn check_crowd(crowd: [Poster], apart: Duration, bystander: Poster) {
 // Only a scattered batch may be put off, and then only for another. It can be sent again.
 fn check_answers(crowd: [Poster], readings: Batch, posts: [Post]) {
   blocks_each = readings.blocks()
-  may_be_put_off = blocks_each > 16 and posts.any(post => post.status == 204)
+  may_be_put_off = blocks_each > max_ordinary_blocks and posts.any(post => post.status == 204)
   for post in posts {
     if not (post.status == 204 or (post.status == 429 and may_be_put_off)) {
       panic("a batch of {blocks_each} blocks got {post.status}")
@@ -131,7 +116,7 @@ fn longest_wait(crowd: [Poster], readings: Batch, bystander: Poster) -> Duration
 // up without saving anything. So this wait is timed, beside ordinary batches and scattered ones.
 fn check_flood(crowd: [Poster], size: Int, bystander: Poster) {
   ordinary = longest_wait(crowd, batch(size, 1s), bystander)
-  scattered = longest_wait(crowd, batch(size, 10m), bystander)
+  scattered = longest_wait(crowd, batch(size, block_length), bystander)
   Console.print("{crowd.size} batches of {size}: {ordinary} if ordinary, {scattered} if scattered")
   if scattered > ordinary + noise { panic("a bystander waited {scattered}, against {ordinary}") }
 }
@@ -146,16 +131,16 @@ fn main() {
   loggers = List.filled_by(crowd_size, _ => logger_of_new_study(ann))
   installers = List.filled_by(crowd_size, number => {
     api = sign_up("installer{number}")
-    Poster { api, id: api.post_json<Made>("/studies", home).id }
+    Poster { api, id: new_study(api) }
   })
 
   for crowd in [loggers[..], installers[..]] {
-    for apart in [1s, 4s, 2m, 10m] { check_crowd(crowd, apart, bystander) }
+    for apart in [1s, 4s, 2m, block_length] { check_crowd(crowd, apart, bystander) }
   }
 
   cy = sign_up("cy")
   keys = List.filled_by(1_000, _ => logger_of_new_study(cy))
-  for size in [17, 200] {
+  for size in [max_ordinary_blocks + 1, 200] {
     check_flood(repeated(installers, 50) + repeated(keys, 3), size, bystander)
   }
 
