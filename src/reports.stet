@@ -8,14 +8,15 @@ import server/http { Request, Response, SignedIn }
 import server/verbs { Verbs }
 import ./access { Permit }
 import ./calendar { Calendar, NightSpan, Span }
-import ./car { Car, Charge, driven_daily }
+import ./car { Charge, driven_daily }
 import ./car_night { car_draws, next_stay, replay_stay }
 import ./charger { Charger }
-import ./night { Battery, Night, Totals, add_up, replay_night }
-import ./recording { saved_load }
-import ./state { database, State }
-import ./study { Candidate, Settings, Study }
-import ./units { Amps, Energy, Load, Need, Phase }
+import ./night { Night, Totals, replay_night }
+import ./recording
+import ./replay { last_battery, replay_study, study_totals }
+import ./state { database }
+import ./study { Candidate, Study }
+import ./units { Amps, Energy, Need }
 
 pub fn add_routes(edit router: http.Router<Text>) {
   router.with(http.Options { slow: :finish }, group => {
@@ -25,233 +26,6 @@ pub fn add_routes(edit router: http.Router<Text>) {
     group.with(http.Options { caller_kinds: ["_", "team_key"] }, shared => {
       shared.read("GET /studies/:id/summary", summarize)
     })
-  })
-}
-
-// One night's result for each candidate, in the order that they were added.
-data Replayed { date: Date, results: List<Night> }
-
-// A candidate's battery on the last of these nights.
-fn last_battery(nights: [Replayed], index: Int) -> Battery? {
-  (try nights.last()).results[index].battery
-}
-
-// Whether the store lacks a reading for any of the supply's phases, at any time in the span.
-spec fn has_gap(state: State, permit: Permit, phases: Phase, span: Span) -> Bool {
-  any slot in span.start..span.end {
-    any phase in 0..phases { saved_load(state, permit, slot)[phase] is none }
-  }
-}
-
-spec fn saved_loads(state: State, permit: Permit, span: Span) -> [Load] {
-  range_list(span.start, span.end).map(slot => saved_load(state, permit, slot))
-}
-
-// Whether each charger was replayed beside just what the store holds for each night, and any car
-// came to it from that same charger's night before.
-spec fn are_replays(
-  state: State,
-  permit: Permit,
-  settings: Settings,
-  car: Car?,
-  past: [NightSpan],
-  nights: [Replayed],
-) -> Bool {
-  nights.size <= past.size
-    and (every at, replayed in nights {
-      replayed.date == past[at].date and replayed.results.size == permit.study.candidates.size
-    })
-    and every at, replayed in nights {
-      every index, candidate in permit.study.candidates {
-        last_night = battery_before(nights, at, index)
-        loads = saved_loads(state, permit, past[at].span)
-        is_replay(
-          settings,
-          candidate.charger,
-          car,
-          past[at].date,
-          last_night,
-          loads,
-          replayed.results[index],
-        )
-      }
-    }
-}
-
-spec fn battery_before(nights: [Replayed], at: Int, index: Int) -> Battery? {
-  (try (try nights.get(at - 1)).results.get(index)).battery
-}
-
-spec fn is_replay(
-  settings: Settings,
-  charger: Charger,
-  car: Car?,
-  date: Date,
-  last_night: Battery?,
-  loads: [Load],
-  night: Night,
-) -> Bool {
-  if loads.size > Size.max_items() { return false }
-  match car {
-    some(driven) => next_stay(driven, date, last_night) returns _
-      and replay_stay(settings, charger, next_stay(driven, date, last_night), loads) returns _
-      and night == replay_stay(settings, charger, next_stay(driven, date, last_night), loads)
-    none => night == replay_night(settings, charger, loads)
-  }
-}
-
-fn replay_study(
-  state: State,
-  permit: Permit,
-  settings: Settings,
-  car: Car?,
-  past: [NightSpan],
-) -> List<Replayed> {
-  claim result.size == past.size
-  claim are_replays(state, permit, settings, car, past, result)
-  claim every at, replayed in result {
-    every night in replayed.results {
-      (night.outcome is :gap) == has_gap(state, permit, settings.phases, past[at].span)
-    }
-  }
-
-  var nights = List<Replayed>()
-  for done, NightSpan { date, span } in past {
-    invariant nights.size == done
-    invariant are_replays(state, permit, settings, car, past, nights)
-    invariant every at, replayed in nights {
-      every night in replayed.results {
-        (night.outcome is :gap) == has_gap(state, permit, settings.phases, past[at].span)
-      }
-    }
-
-    loads = recording.loads(state, permit, span)
-    prove loads == saved_loads(state, permit, span)
-
-    var results = List<Night>()
-    for index, candidate in permit.study.candidates {
-      invariant results.size == index
-      invariant every other, night in results {
-        charger = permit.study.candidates[other].charger
-        last_night = battery_before(nights, done, other)
-        is_replay(settings, charger, car, date, last_night, loads, night)
-      }
-
-      invariant every night in results {
-        (night.outcome is :gap) == has_gap(state, permit, settings.phases, span)
-      }
-
-      results.push(match car {
-        some(driven) => {
-          stay = next_stay(driven, date, last_battery(nights, index))
-          replay_stay(settings, candidate.charger, stay, loads)
-        }
-        none => replay_night(settings, candidate.charger, loads)
-      })
-    }
-
-    nights.push(Replayed { date, results })
-  }
-
-  nights
-}
-
-// A gap never flatters a later night. Take any `later` store that differs only in readings that are
-// missing now: each night that's met now is met there too.
-pub proof fn gaps_never_flatter(
-  state: State,
-  later: State,
-  permit: Permit,
-  settings: Settings,
-  car: Car,
-  past: [NightSpan],
-  shown: [Replayed],
-  real: [Replayed],
-  index: Int,
-  at: Int,
-) {
-  require every slot: Size {
-    every phase in 0..3 {
-      saved_load(state, permit, slot)[phase] is none
-        or saved_load(later, permit, slot)[phase] == saved_load(state, permit, slot)[phase]
-    }
-  }
-
-  require are_replays(state, permit, settings, car, past, shown)
-  require are_replays(later, permit, settings, car, past, real)
-  require 0 <= at < shown.size == real.size and 0 <= index < permit.study.candidates.size
-  claim if shown[at].results[index].outcome is :met { real[at].results[index].outcome is :met }
-  claim shown[at].results[index].battery is some(cautious)
-    and real[at].results[index].battery is some(actual)
-    and cautious.leave_kwh <= actual.leave_kwh
-    and cautious.need_kwh == actual.need_kwh
-  decreases at
-
-  if at > 0 {
-    gaps_never_flatter(state, later, permit, settings, car, past, shown, real, index, at - 1)
-  }
-
-  charger = permit.study.candidates[index].charger
-  NightSpan { date, span } = past[at]
-  (known, filled) = (saved_loads(state, permit, span), saved_loads(later, permit, span))
-  prove is_replay(
-    settings,
-    charger,
-    car,
-    date,
-    battery_before(shown, at, index),
-    known,
-    shown[at].results[index],
-  )
-  prove is_replay(
-    settings,
-    charger,
-    car,
-    date,
-    battery_before(real, at, index),
-    filled,
-    real[at].results[index],
-  )
-  stay = next_stay(car, date, battery_before(shown, at, index))
-  fuller = next_stay(car, date, battery_before(real, at, index))
-  car_night.leaves_with_no_less(settings, charger, stay, fuller, known, filled)
-}
-
-// Each candidate's totals, in the order that they were added.
-fn study_totals(
-  state: State,
-  permit: Permit,
-  settings: Settings,
-  car: Car?,
-  past: [NightSpan],
-) -> List<Totals> {
-  spec gaps = past.count(night => has_gap(state, permit, settings.phases, night.span))
-  claim result.size == permit.study.candidates.size
-
-  // Each candidate's totals are those of its own replays.
-  claim any replays: List<Replayed> {
-    replays.size == past.size
-      and are_replays(state, permit, settings, car, past, replays)
-      and every index, totals in result {
-        totals == add_up(replays.map(night => night.results[index]))
-      }
-  }
-
-  // No night is left out, and none with a gap in the store is counted as met, or as short.
-  claim every totals in result {
-    totals.nights == past.size
-      and totals.nights_with_gaps == gaps
-      and totals.nights_met + totals.nights_short == past.size - gaps
-  }
-
-  nights = replay_study(state, permit, settings, car, past)
-  List.filled_by(permit.study.candidates.size, index => {
-    results = nights.map(replayed => replayed.results[index])
-    prove every at, night in results {
-      (night.outcome is :gap) == has_gap(state, permit, settings.phases, past[at].span)
-    }
-
-    add_up(results)
   })
 }
 
