@@ -3,13 +3,13 @@ import time { Date }
 import ./access { Permit }
 import ./calendar { NightSpan, Span }
 import ./car { Car }
-import ./car_night { next_stay, replay_stay }
+import ./car_night { car_draws, next_stay, replay_stay }
 import ./charger { Charger }
 import ./night { Battery, Night, Totals, add_up, replay_night }
 import ./recording { saved_load }
 import ./state { State }
-import ./study { Settings }
-import ./units { Load, Phase }
+import ./study { Candidate, Settings }
+import ./units { Amps, Load, Phase }
 
 part replay_proofs
 
@@ -17,10 +17,39 @@ part replay_proofs
 pub data Replayed { date: Date, results: List<Night> }
 
 // A candidate's battery on the last of these nights.
-pub fn last_battery(nights: [Replayed], index: Int) -> Battery? {
+fn last_battery(nights: [Replayed], index: Int) -> Battery? {
   (try nights.last()).results[index].battery
 }
 
+// Each candidate's result for the night of `date`, which follows the `earlier` ones.
+fn replay_candidates(
+  candidates: [Candidate],
+  settings: Settings,
+  car: Car?,
+  date: Date,
+  earlier: [Replayed],
+  loads: [Load],
+) -> List<Night> {
+  claim result.size == candidates.size
+  claim every index, night in result {
+    last_night = battery_before(earlier, earlier.size, index)
+    is_replay(settings, candidates[index].charger, car, date, last_night, loads, night)
+  }
+
+  claim every night in result {
+    (night.outcome is :gap) == any load in loads {
+      any phase in 0..settings.phases { load[phase] is none }
+    }
+  }
+
+  List.filled_by(candidates.size, index => {
+    charger = candidates[index].charger
+    driven = car else return replay_night(settings, charger, loads)
+    replay_stay(settings, charger, next_stay(driven, date, last_battery(earlier, index)), loads)
+  })
+}
+
+// Replays each of the `past` nights in order.
 pub fn replay_study(
   state: State,
   permit: Permit,
@@ -48,33 +77,78 @@ pub fn replay_study(
 
     loads = recording.loads(state, permit, span)
     prove loads == saved_loads(state, permit, span)
-
-    var results = List<Night>()
-    for index, candidate in permit.study.candidates {
-      invariant results.size == index
-      invariant every other, night in results {
-        charger = permit.study.candidates[other].charger
-        last_night = battery_before(nights, done, other)
-        is_replay(settings, charger, car, date, last_night, loads, night)
-      }
-
-      invariant every night in results {
-        (night.outcome is :gap) == has_gap(state, permit, settings.phases, span)
-      }
-
-      results.push(match car {
-        some(driven) => {
-          stay = next_stay(driven, date, last_battery(nights, index))
-          replay_stay(settings, candidate.charger, stay, loads)
-        }
-        none => replay_night(settings, candidate.charger, loads)
-      })
-    }
-
+    results = replay_candidates(permit.study.candidates, settings, car, date, nights, loads)
     nights.push(Replayed { date, results })
   }
 
   nights
+}
+
+// One night, with the house's load and each candidate's draw in every interval.
+pub data Detailed { loads: List<Load>, results: List<Night>, draws: List<List<Amps>> }
+
+// Replays night `at` of the `past` ones, when it's asked for alone.
+pub fn replay_in_detail(
+  state: State,
+  permit: Permit,
+  settings: Settings,
+  car: Car?,
+  past: [NightSpan],
+  at: Int,
+) -> Detailed {
+  require 0 <= at < past.size
+  claim result.loads == saved_loads(state, permit, past[at].span)
+  claim result.results.size == result.draws.size == permit.study.candidates.size
+
+  // It's the same night as in a replay of the whole study, and the draws are those behind it.
+  claim every whole: List<Replayed> {
+    if whole.size == past.size and are_replays(state, permit, settings, car, past, whole) {
+      every index, candidate in permit.study.candidates {
+        last_night = battery_before(whole, at, index)
+        draws = result.draws[index]
+        result.results[index] == whole[at].results[index]
+          and are_draws(
+            settings,
+            candidate.charger,
+            car,
+            past[at].date,
+            last_night,
+            result.loads,
+            draws,
+          )
+      }
+    }
+  }
+
+  // Only a battery depends on the earlier nights, which can take seconds to replay.
+  var earlier = List<Replayed>()
+  if car is not none {
+    earlier = replay_study(state, permit, settings, car, past[..at])
+  }
+
+  prove every whole: List<Replayed> {
+    every index in 0..permit.study.candidates.size {
+      if car is not none
+          and at <= whole.size
+          and are_replays(state, permit, settings, car, past, whole) {
+        battery_before(whole, at, index) == battery_before(earlier, at, index)
+      }
+    }
+  } by {
+    batteries_agree(state, permit, settings, car, past, whole, earlier, index, at)
+  }
+
+  NightSpan { date, span } = past[at]
+  candidates = permit.study.candidates
+  loads = recording.loads(state, permit, span)
+  results = replay_candidates(candidates, settings, car, date, earlier, loads)
+  draws = List.filled_by(candidates.size, index => {
+    charger = candidates[index].charger
+    driven = car else return charger.replay(settings.limit_amps, settings.interval_seconds, loads)
+    car_draws(settings, charger, next_stay(driven, date, last_battery(earlier, index)), loads)
+  })
+
+  Detailed { loads, results, draws }
 }
 
 // Each candidate's totals, in the order that they were added.

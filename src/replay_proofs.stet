@@ -65,6 +65,48 @@ spec fn is_replay(
   }
 }
 
+// Whether these are the draws of that same replay.
+spec fn are_draws(
+  settings: Settings,
+  charger: Charger,
+  car: Car?,
+  date: Date,
+  last_night: Battery?,
+  loads: [Load],
+  draws: [Amps],
+) -> Bool {
+  if loads.size > Size.max_items() { return false }
+  match car {
+    some(driven) => next_stay(driven, date, last_night) returns _
+      and car_draws(settings, charger, next_stay(driven, date, last_night), loads) returns _
+      and draws == car_draws(settings, charger, next_stay(driven, date, last_night), loads)
+    none => draws == charger.replay(settings.limit_amps, settings.interval_seconds, loads)
+  }
+}
+
+// Any two replays of a study bring the same battery to night `at`.
+proof fn batteries_agree(
+  state: State,
+  permit: Permit,
+  settings: Settings,
+  car: Car?,
+  past: [NightSpan],
+  one: [Replayed],
+  other: [Replayed],
+  index: Int,
+  at: Int,
+) {
+  require are_replays(state, permit, settings, car, past, one)
+  require are_replays(state, permit, settings, car, past, other)
+  require 0 <= at <= min(one.size, other.size) and 0 <= index < permit.study.candidates.size
+  claim battery_before(one, at, index) == battery_before(other, at, index)
+  decreases at
+
+  if at > 0 {
+    batteries_agree(state, permit, settings, car, past, one, other, index, at - 1)
+  }
+}
+
 // A gap never flatters a later night. Take any `later` store that differs only in readings that are
 // missing now: each night that's met now is met there too.
 pub proof fn gaps_never_flatter(

@@ -6,14 +6,12 @@ import json { Json }
 import time { Date }
 import server/http { Request, Response, SignedIn }
 import server/verbs { Verbs }
-import ./access { Permit }
-import ./calendar { Calendar, NightSpan, Span }
+import ./access
+import ./calendar { Calendar, Span }
 import ./car { Charge, driven_daily }
-import ./car_night { car_draws, next_stay, replay_stay }
 import ./charger { Charger }
-import ./night { Night, Totals, replay_night }
-import ./recording
-import ./replay { last_battery, replay_study, study_totals }
+import ./night { Night, Totals }
+import ./replay { Detailed, replay_in_detail, replay_study, study_totals }
 import ./state { database }
 import ./study { Candidate, Study }
 import ./units { Amps, Energy, Need }
@@ -27,10 +25,6 @@ pub fn add_routes(edit router: http.Router<Text>) {
       shared.read("GET /studies/:id/summary", summarize)
     })
   })
-}
-
-fn past_nights(permit: Permit, now: Moment) -> List<NightSpan> {
-  Calendar(permit.study.settings).past_nights(now)
 }
 
 data Compared is Json {
@@ -48,7 +42,8 @@ fn compare(caller: SignedIn<Text>, request: Request, id: Str) -> Comparison {
   database.read(request, state => {
     permit = access.permit(state, caller, id)
     Study { settings, car, .. } = permit.study
-    totals = study_totals(state, permit, settings, car, past_nights(permit, now))
+    past = Calendar(settings).past_nights(now)
+    totals = study_totals(state, permit, settings, car, past)
     var chargers = List<Compared>()
     for index, candidate in permit.study.candidates {
       chargers.push(Compared {
@@ -84,7 +79,8 @@ fn summarize(caller: SignedIn<Text>, request: Request, id: Str, what_if: WhatIf)
     }
 
     need_kwh: Need? = if car is none { settings.need_kwh } else { what_if.need_kwh }
-    totals = study_totals(state, permit, settings, car, past_nights(permit, now))
+    past = Calendar(settings).past_nights(now)
+    totals = study_totals(state, permit, settings, car, past)
     var chargers = List<Verdict>()
     for index, candidate in permit.study.candidates {
       chargers.push(Verdict {
@@ -164,28 +160,14 @@ fn show_night(caller: SignedIn<Text>, request: Request, id: Str, date: Date) -> 
     permit = access.permit(state, caller, id)
     Study { settings, candidates, car } = permit.study
     days = Calendar(settings)
-    nights = days.past_nights(now)
-    at = error.found(nights.find_where(past => past.date == date))
-    span = nights[at].span
-
-    // Only a battery depends on the earlier nights, which can take seconds to replay.
-    earlier = replay_study(state, permit, settings, car, nights[..if car is none { 0 } else { at }])
-    loads = recording.loads(state, permit, span)
+    past = days.past_nights(now)
+    at = error.found(past.find_where(night => night.date == date))
+    span = past[at].span
+    Detailed { loads, results, draws } = replay_in_detail(state, permit, settings, car, past, at)
     var chargers = List<ChargerNight>()
-    for index, candidate in candidates {
-      charger = candidate.charger
-      (result, amps) = match car {
-        some(driven) => {
-          stay = next_stay(driven, date, last_battery(earlier, index))
-          (replay_stay(settings, charger, stay, loads), car_draws(settings, charger, stay, loads))
-        }
-        none => (
-          replay_night(settings, charger, loads),
-          charger.replay(settings.limit_amps, settings.interval_seconds, loads),
-        )
-      }
-
-      chargers.push(ChargerNight { ..charger_night(candidate, result, days, span), amps })
+    for index, amps in take draws {
+      shown = charger_night(candidates[index], results[index], days, span)
+      chargers.push(ChargerNight { ..shown, amps })
     }
 
     // This can be megabytes, so it's encoded here, where other requests get their turns.
