@@ -2,9 +2,10 @@
 import time { Date }
 import ./car { Car, Stay, gain }
 import ./charger { Charger, fits, is_waiting }
-import ./dropout { cautious_draws, fills_in, follows_worst_course, is_logged_until }
+import ./dropout { cautious_draws, fills_in, follows_worst_course }
+import ./missing { has_dropout_before, has_gap, is_gap, lacks_supply_reading }
 import ./night {
-  Battery, Night, Outcome, count_interruptions, delivered, is_logged, logged_stops, millijoules,
+  Battery, Night, Outcome, count_interruptions, delivered, logged_stops, millijoules,
   millijoules_per_watt_hour,
 }
 import ./study { Settings }
@@ -47,7 +48,7 @@ spec fn is_in_doubt(
   loads: [Load],
   at: Int,
 ) -> Bool {
-  not is_logged_until(car.connected_to(charger), loads, at) and any earlier, load in loads {
+  has_dropout_before(car.connected_to(charger), loads, at) and any earlier, load in loads {
     earlier < at
       and (at - earlier) * settings.interval_seconds < charger.restart_delay_seconds
       and not fits_car(charger, car, settings.limit_amps, load, charger.min_amps)
@@ -73,10 +74,6 @@ spec fn takes_what_fits(
         }
       }
   }
-}
-
-spec fn lacks_reading(settings: Settings, load: Load) -> Bool {
-  any phase in 0..settings.phases { load[phase] is none }
 }
 
 // The whole watt-hours that these draws deliver, on the phases that the car uses.
@@ -188,10 +185,11 @@ pub fn car_draws(settings: Settings, charger: Charger, stay: Stay, loads: [Load]
 
 pub fn replay_stay(settings: Settings, charger: Charger, stay: Stay, loads: [Load]) -> Night {
   spec charged = charging(settings, charger, stay, loads)
-  spec has_gap = any load in loads { lacks_reading(settings, load) }
-  claim (result.outcome is :gap) == has_gap
+  claim (result.outcome is :gap) == has_gap(settings.phases, loads)
   claim (result.outcome is :met)
-    == (not has_gap and result.battery is some(battery) and battery.leave_kwh >= stay.need_kwh)
+    == (not has_gap(settings.phases, loads)
+      and result.battery is some(battery)
+      and battery.leave_kwh >= stay.need_kwh)
 
   // The battery stays within its size, and gains just its share of the energy that's shown.
   claim result.battery is some(battery)
@@ -211,7 +209,7 @@ pub fn replay_stay(settings: Settings, charger: Charger, stay: Stay, loads: [Loa
 
   claim result.interruptions
     == logged_stops(stay.car.connected_to(charger), loads, charged, charged.size)
-  claim result.missing_readings == loads.count(load => lacks_reading(settings, load))
+  claim result.missing_readings == loads.count(load => is_gap(settings.phases, load))
 
   Stay { car, arrive_kwh, need_kwh } = stay
   connected = car.connected_to(charger)
@@ -219,7 +217,7 @@ pub fn replay_stay(settings: Settings, charger: Charger, stay: Stay, loads: [Loa
   energy_kwh = min(delivered(settings, connected, draws), stay.energy_to_fill())
   leave_kwh = stay.charge_after(energy_kwh)
   full_after: Size? = if leave_kwh == car.battery_kwh { draws.size } else { none }
-  missing_readings = loads.count(load => not is_logged(load, settings.phases))
+  missing_readings = loads.count(load => lacks_supply_reading(settings.phases, load))
   Night {
     outcome: Outcome.judge(missing_readings, leave_kwh, need_kwh),
     energy_kwh,

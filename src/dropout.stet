@@ -8,6 +8,7 @@ import ./course {
   Step, Wait, is_course, is_delayed, is_on_at, is_worst_course, offer_until, only_course_is_worst,
   turns_off, worst_course,
 }
+import ./missing { has_dropout_before, is_dropout, lacks_charger_reading }
 import ./units { Amps, Interval, Load }
 
 part dropout_proofs
@@ -19,21 +20,8 @@ fn at_its_lightest(load: Load) -> Load {
   [some(load[0] else 0), some(load[1] else 0), some(load[2] else 0)]
 }
 
-fn lacks_reading(charger: Charger, load: Load) -> Bool {
-  claim result == any phase in charger.phases { load[phase - 1] is none }
-
-  charger.phases.any(phase => load[phase - 1] is none)
-}
-
 fn wait_after_stop(charger: Charger, interval: Interval) -> Wait {
   max(charger.restart_delay_seconds.ceil_div(interval), 1)
-}
-
-// Whether each of the charger's phases has all of its readings before interval `end`.
-pub spec fn is_logged_until(charger: Charger, loads: [Load], end: Int) -> Bool {
-  every at, load in loads {
-    at >= end or every phase in charger.phases { load[phase - 1] is not none }
-  }
 }
 
 // Whether `later` has each reading that `known` has. It may have anything in place of the others.
@@ -74,12 +62,12 @@ fn survey(charger: Charger, limit: Amps, interval: Interval, loads: [Load]) -> L
 
     prove every i, stop in stops { (i < waited_out) == (stop <= at - maybe.delay()) }
     room = charger.room(limit, load)
-    is_missing = room == 0 and lacks_reading(charger, load)
-    is_unknown = is_missing and charger.room(limit, at_its_lightest(load)) > 0
-    if may_be_running and is_missing { paused_until = at + wait }
+    is_in_dropout = room == 0 and lacks_charger_reading(charger, load)
+    is_unknown = is_in_dropout and charger.room(limit, at_its_lightest(load)) > 0
+    if may_be_running and is_in_dropout { paused_until = at + wait }
     proof has_no_less_room(charger, limit, load, at_its_lightest(load))
     proof is_settled_by_readings(maybe, at)
-    prove is_missing == maybe.is_missing(at)
+    prove is_in_dropout == maybe.is_dropout_at(at)
     steps.push(Step {
       has_room: if is_unknown { none } else { room > 0 },
       offer: if at < paused_until { 0 } else { room },
@@ -122,9 +110,10 @@ pub fn cautious_draws(
     if is_waiting(charger, interval, result, at) { amps == 0 }
   }
 
-  // Until a reading is missing, nothing else holds it back.
+  // Until its first dropout, nothing else holds it back.
   claim every at, amps in result {
-    if is_logged_until(charger, loads, at) and not is_waiting(charger, interval, result, at) {
+    if not has_dropout_before(charger, loads, at)
+        and not is_waiting(charger, interval, result, at) {
       amps == charger.room(limit, loads[at])
     }
   }
@@ -138,7 +127,7 @@ pub fn cautious_draws(
   }
 
   // Most nights have just one course, and this finds it sooner.
-  if not loads.any(load => lacks_reading(charger, load)) {
+  if not loads.any(load => lacks_charger_reading(charger, load)) {
     replayed = charger.replay(limit, interval, loads)
     proof replay_is_worst(maybe, replayed)
     return replayed

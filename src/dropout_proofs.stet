@@ -46,11 +46,11 @@ spec fn Possible.is_free(self, at: Int) -> Bool {
   (@is_free(at - 1) and not @has_room(at - 1)) or @stops(at - @delay())
 }
 
-spec fn Possible.is_missing(self, at: Int) -> Bool {
-  0 <= at < @loads.size and any phase in @charger.phases { @loads[at][phase - 1] is none }
+spec fn Possible.is_dropout_at(self, at: Int) -> Bool {
+  0 <= at < @loads.size and is_dropout(@charger, @loads[at])
 }
 
-spec fn Possible.hides_stop(self, at: Int) -> Bool { @is_missing(at) and @runs(at - 1) }
+spec fn Possible.hides_stop(self, at: Int) -> Bool { @is_dropout_at(at) and @runs(at - 1) }
 
 spec fn Possible.is_paused(self, at: Int) -> Bool {
   any stop in 0..=at { @hides_stop(stop) and at - stop < @delay() }
@@ -104,13 +104,13 @@ proof fn has_no_less_room(charger: Charger, limit: Amps, load: Load, lighter: Lo
 
 proof fn is_settled_by_readings(maybe: Possible, at: Int) {
   require 0 <= at < maybe.loads.size
-  claim if maybe.is_missing(at) {
+  claim if maybe.is_dropout_at(at) {
     not maybe.has_room(at)
   } else {
     maybe.may_have_room(at) == maybe.has_room(at)
   }
 
-  if not maybe.is_missing(at) {
+  if not maybe.is_dropout_at(at) {
     has_no_less_room(maybe.charger, maybe.limit, at_its_lightest(maybe.loads[at]), maybe.loads[at])
   }
 }
@@ -149,11 +149,11 @@ proof fn keeps_its_delay(maybe: Possible, course: [Bool], draws: [Amps]) {
   }
 }
 
-// Until a reading is missing, each of the course's stops is one that's shown.
+// Until the first dropout, each of the course's stops is one that's shown.
 proof fn waits_no_longer(maybe: Possible, course: [Bool], draws: [Amps]) {
   require maybe.shows(course, draws)
   claim every at, amps in draws {
-    if is_logged_until(maybe.charger, maybe.loads, at)
+    if not has_dropout_before(maybe.charger, maybe.loads, at)
         and not is_waiting(maybe.charger, maybe.interval, draws, at) {
       amps == maybe.charger.room(maybe.limit, maybe.loads[at])
     }
@@ -173,7 +173,7 @@ proof fn is_back_after_a_delay(maybe: Possible, course: [Bool], draws: [Amps]) {
 proof fn replay_is_worst(maybe: Possible, draws: [Amps]) {
   require draws.size == maybe.loads.size <= Size.max_items()
   require every at, amps in draws {
-    not maybe.is_missing(at)
+    not maybe.is_dropout_at(at)
       and amps
         == if is_waiting(maybe.charger, maybe.interval, draws, at) {
           0

@@ -2,8 +2,9 @@
 import json { Json }
 import ./car { Charge }
 import ./charger { Charger, stops_at }
+import ./missing { has_gap, is_dropout, is_gap, lacks_charger_reading, lacks_supply_reading }
 import ./study { Settings }
-import ./units { Amps, Energy, Load, Need, Phase }
+import ./units { Amps, Energy, Load, Need }
 
 // A night has a `gap` if any reading of any phase is missing, however much the car would have got.
 pub type Outcome = met | short | gap
@@ -29,13 +30,6 @@ pub data Night {
 
 pub Night is Json { skip battery }
 
-// Whether the load was logged on all of the supply's phases.
-pub fn is_logged(load: Load, phases: Phase) -> Bool {
-  claim result == every phase in 0..phases { load[phase] is not none }
-
-  load[..phases].all(amps => amps is not none)
-}
-
 pub const millijoules_per_watt_hour = 3_600_000
 
 // Exactly what these draws deliver: milliamps times volts times seconds, on each phase.
@@ -52,12 +46,10 @@ pub fn delivered(settings: Settings, charger: Charger, draws: [Amps]) -> Energy 
   Energy.units(exact / millijoules_per_watt_hour)
 }
 
-// The stops before interval `end` at which each of the charger's phases had a reading.
+// The stops before interval `end`, apart from those in a dropout.
 pub spec fn logged_stops(charger: Charger, loads: [Load], draws: [Amps], end: Int) -> Int {
   range_list(0, end).count(at => {
-    stops_at(draws, at)
-      and loads.get(at) is some(load)
-      and every phase in charger.phases { load[phase - 1] is not none }
+    stops_at(draws, at) and loads.get(at) is some(load) and not is_dropout(charger, load)
   })
 }
 
@@ -68,7 +60,7 @@ pub fn count_interruptions(charger: Charger, loads: [Load], draws: [Amps]) -> In
   var count = 0
   for at, amps in draws {
     has_stopped = at > 0 and draws[at - 1] > 0 and amps == 0
-    if has_stopped and charger.phases.all(phase => loads[at][phase - 1] is not none) { count += 1 }
+    if has_stopped and not lacks_charger_reading(charger, loads[at]) { count += 1 }
   }
 
   count
@@ -77,26 +69,21 @@ pub fn count_interruptions(charger: Charger, loads: [Load], draws: [Amps]) -> In
 // Replays the night whose loads these are, from plugging in to leaving.
 pub fn replay_night(settings: Settings, charger: Charger, loads: [Load]) -> Night {
   spec replayed = charger.replay(settings.limit_amps, settings.interval_seconds, loads)
-  spec has_gap = any load in loads {
-    any phase in 0..settings.phases { load[phase] is none }
-  }
-
   spec has_enough = millijoules(settings, charger, replayed) >= settings.need_kwh.units * 3_600_000
-  claim (result.outcome is :gap) == has_gap
-  claim (result.outcome is :met) == (has_enough and not has_gap)
+  claim (result.outcome is :gap) == has_gap(settings.phases, loads)
+  claim (result.outcome is :met) == (has_enough and not has_gap(settings.phases, loads))
 
   // The figures that installers compare are those of the replay.
   claim result.energy_kwh.units == millijoules(settings, charger, replayed) / 3_600_000
   claim result.interruptions == logged_stops(charger, loads, replayed, loads.size)
-  claim result.missing_readings
-    == loads.count(load => any phase in 0..settings.phases { load[phase] is none })
+  claim result.missing_readings == loads.count(load => is_gap(settings.phases, load))
 
   // The figure that's shown beside a success is never below the need.
   claim if result.outcome is :met { result.energy_kwh >= settings.need_kwh }
 
   draws = charger.replay(settings.limit_amps, settings.interval_seconds, loads)
   energy_kwh = delivered(settings, charger, draws)
-  missing_readings = loads.count(load => not is_logged(load, settings.phases))
+  missing_readings = loads.count(load => lacks_supply_reading(settings.phases, load))
   interruptions = count_interruptions(charger, loads, draws)
   outcome = Outcome.judge(missing_readings, energy_kwh, settings.need_kwh)
   Night { outcome, energy_kwh, interruptions, missing_readings }

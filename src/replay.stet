@@ -5,6 +5,7 @@ import ./calendar { NightSpan, Span }
 import ./car { Car }
 import ./car_night { car_draws, next_stay, replay_stay }
 import ./charger { Charger }
+import ./missing { has_gap, is_gap }
 import ./night { Battery, Night, Totals, add_up, replay_night }
 import ./recording { saved_load }
 import ./state { State }
@@ -36,11 +37,7 @@ fn replay_candidates(
     is_replay(settings, candidates[index].charger, car, date, last_night, loads, night)
   }
 
-  claim every night in result {
-    (night.outcome is :gap) == any load in loads {
-      any phase in 0..settings.phases { load[phase] is none }
-    }
-  }
+  claim every night in result { (night.outcome is :gap) == has_gap(settings.phases, loads) }
 
   List.filled_by(candidates.size, index => {
     charger = candidates[index].charger
@@ -61,7 +58,7 @@ pub fn replay_study(
   claim are_replays(state, permit, settings, car, past, result)
   claim every at, replayed in result {
     every night in replayed.results {
-      (night.outcome is :gap) == has_gap(state, permit, settings.phases, past[at].span)
+      (night.outcome is :gap) == has_saved_gap(state, permit, settings.phases, past[at].span)
     }
   }
 
@@ -71,7 +68,7 @@ pub fn replay_study(
     invariant are_replays(state, permit, settings, car, past, nights)
     invariant every at, replayed in nights {
       every night in replayed.results {
-        (night.outcome is :gap) == has_gap(state, permit, settings.phases, past[at].span)
+        (night.outcome is :gap) == has_saved_gap(state, permit, settings.phases, past[at].span)
       }
     }
 
@@ -159,7 +156,7 @@ pub fn study_totals(
   car: Car?,
   past: [NightSpan],
 ) -> List<Totals> {
-  spec gaps = past.count(night => has_gap(state, permit, settings.phases, night.span))
+  spec gaps = past.count(night => has_saved_gap(state, permit, settings.phases, night.span))
   claim result.size == permit.study.candidates.size
 
   // Each candidate's totals are those of its own replays.
@@ -182,7 +179,7 @@ pub fn study_totals(
   List.filled_by(permit.study.candidates.size, index => {
     results = nights.map(replayed => replayed.results[index])
     prove every at, night in results {
-      (night.outcome is :gap) == has_gap(state, permit, settings.phases, past[at].span)
+      (night.outcome is :gap) == has_saved_gap(state, permit, settings.phases, past[at].span)
     }
 
     add_up(results)

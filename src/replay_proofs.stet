@@ -1,11 +1,9 @@
 // What it means to replay a study, and why a gap never flatters a later night.
 part of replay
 
-// Whether the store lacks a reading for any of the supply's phases, at any time in the span.
-spec fn has_gap(state: State, permit: Permit, phases: Phase, span: Span) -> Bool {
-  any slot in span.start..span.end {
-    any phase in 0..phases { saved_load(state, permit, slot)[phase] is none }
-  }
+// Whether what the store holds has a gap at any time in the span.
+spec fn has_saved_gap(state: State, permit: Permit, phases: Phase, span: Span) -> Bool {
+  any slot in span.start..span.end { is_gap(phases, saved_load(state, permit, slot)) }
 }
 
 spec fn saved_loads(state: State, permit: Permit, span: Span) -> [Load] {
