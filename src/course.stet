@@ -10,7 +10,7 @@ pub data Step {
   offer: Amps,      // what counts if the charger is on
 }
 
-// The intervals from a stop until the charger may start again.
+// The intervals from a stop until the charger may start again. A *delay* is the same in seconds.
 pub type Wait = Int where 1 <= it <= 86_400
 
 pub spec fn is_on_at(course: [Bool], at: Int) -> Bool { 0 <= at < course.size and course[at] }

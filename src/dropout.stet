@@ -47,7 +47,7 @@ fn survey(charger: Charger, limit: Amps, interval: Interval, loads: [Load]) -> L
     invariant may_be_running == maybe.runs(at - 1)
     invariant may_be_free == (at == 0 or (maybe.is_free(at - 1) and not maybe.has_room(at - 1)))
     invariant 0 <= waited_out <= stops.size and maybe.lists_stops(stops, at)
-    invariant every i, stop in stops { (i < waited_out) == (stop < at - maybe.delay()) }
+    invariant every i, stop in stops { (i < waited_out) == (stop < at - maybe.wait()) }
     invariant steps.size == at and every i, step in steps { step == maybe.step(i) }
     invariant paused_until == 0
       or (paused_until < at + wait and maybe.hides_stop(paused_until - wait))
@@ -60,7 +60,7 @@ fn survey(charger: Charger, limit: Amps, interval: Interval, loads: [Load]) -> L
       may_be_free = true
     }
 
-    prove every i, stop in stops { (i < waited_out) == (stop <= at - maybe.delay()) }
+    prove every i, stop in stops { (i < waited_out) == (stop <= at - maybe.wait()) }
     room = charger.room(limit, load)
     is_in_dropout = room == 0 and lacks_charger_reading(charger, load)
     is_unknown = is_in_dropout and charger.room(limit, at_its_lightest(load)) > 0
@@ -161,7 +161,7 @@ pub proof fn draws_no_less(
   some_draws = cautious_draws(charger, limit, interval, known)
   more_draws = cautious_draws(charger, limit, interval, later)
   prove every worst: List<Bool>, course: List<Bool> {
-    if is_worst_course(maybe.steps(), maybe.delay(), worst)
+    if is_worst_course(maybe.steps(), maybe.wait(), worst)
         and maybe.shows(worst, some_draws)
         and narrowed.shows(course, more_draws) {
       some_draws.sum(amps => amps.units) <= more_draws.sum(amps => amps.units)

@@ -5,8 +5,8 @@ part of dropout
 // that the missing readings could have been anything.
 spec data Possible { charger: Charger, limit: Amps, interval: Interval, loads: List<Load> }
 
-// The intervals from a stop until the charger may start again.
-spec fn Possible.delay(self) -> Int {
+// The `Wait` after a stop. It's apart from `wait_after_stop`, which it checks.
+spec fn Possible.wait(self) -> Int {
   claim result >= 1
   claim every passed: Int {
     if passed >= 1 {
@@ -43,7 +43,7 @@ spec fn Possible.is_free(self, at: Int) -> Bool {
   decreases (max(at + 1, 0), 0)
 
   if at <= 0 { return at == 0 }
-  (@is_free(at - 1) and not @has_room(at - 1)) or @stops(at - @delay())
+  (@is_free(at - 1) and not @has_room(at - 1)) or @stops(at - @wait())
 }
 
 spec fn Possible.is_dropout_at(self, at: Int) -> Bool {
@@ -53,7 +53,7 @@ spec fn Possible.is_dropout_at(self, at: Int) -> Bool {
 spec fn Possible.hides_stop(self, at: Int) -> Bool { @is_dropout_at(at) and @runs(at - 1) }
 
 spec fn Possible.is_paused(self, at: Int) -> Bool {
-  any stop in 0..=at { @hides_stop(stop) and at - stop < @delay() }
+  any stop in 0..=at { @hides_stop(stop) and at - stop < @wait() }
 }
 
 spec fn Possible.step(self, at: Int) -> Step {
@@ -80,14 +80,14 @@ spec fn Possible.lists_stops(self, listed: [Int], end: Int) -> Bool {
 
 // Whether this course is possible, and each draw is what it offers.
 spec fn Possible.shows(self, course: [Bool], draws: [Amps]) -> Bool {
-  is_course(@steps(), @delay(), course) and draws.size == course.size and every at, amps in draws {
+  is_course(@steps(), @wait(), course) and draws.size == course.size and every at, amps in draws {
     amps == if course[at] { @step(at).offer } else { 0 }
   }
 }
 
 spec fn Possible.shows_worst_course(self, draws: [Amps]) -> Bool {
   any course: List<Bool> {
-    is_worst_course(@steps(), @delay(), course) and @shows(course, draws)
+    is_worst_course(@steps(), @wait(), course) and @shows(course, draws)
   }
 }
 
@@ -117,10 +117,10 @@ proof fn is_settled_by_readings(maybe: Possible, at: Int) {
 
 // `runs` and `is_free` leave out no course.
 proof fn is_in_a_possible_state(maybe: Possible, course: [Bool], end: Int) {
-  require is_course(maybe.steps(), maybe.delay(), course) and 0 <= end <= course.size
+  require is_course(maybe.steps(), maybe.wait(), course) and 0 <= end <= course.size
   claim every at in 0..end {
     (not course[at] or maybe.runs(at))
-      and (is_on_at(course, at - 1) or is_delayed(course, maybe.delay(), at) or maybe.is_free(at))
+      and (is_on_at(course, at - 1) or is_delayed(course, maybe.wait(), at) or maybe.is_free(at))
   }
 
   decreases end
@@ -166,7 +166,7 @@ proof fn is_back_after_a_delay(maybe: Possible, course: [Bool], draws: [Amps]) {
   require maybe.shows(course, draws)
   claim every at, amps in draws {
     amps == maybe.charger.room(maybe.limit, maybe.loads[at])
-      or any earlier in 0..at { at - earlier < maybe.delay() and not maybe.has_room(earlier) }
+      or any earlier in 0..at { at - earlier < maybe.wait() and not maybe.has_room(earlier) }
   }
 }
 
@@ -191,7 +191,7 @@ proof fn replay_is_worst(maybe: Possible, draws: [Amps]) {
     is_settled_by_readings(maybe, at)
   }
 
-  only_course_is_worst(maybe.steps(), maybe.delay(), course)
+  only_course_is_worst(maybe.steps(), maybe.wait(), course)
 }
 
 // More readings can rule a state out, but can't add one.
@@ -220,8 +220,8 @@ proof fn readings_only_narrow(known: Possible, later: Possible, end: Int) {
 // Nor can they add a course.
 proof fn was_already_possible(known: Possible, later: Possible, course: [Bool]) {
   require later == Possible { ..known, loads: later.loads } and fills_in(known.loads, later.loads)
-  require is_course(later.steps(), later.delay(), course)
-  claim is_course(known.steps(), known.delay(), course)
+  require is_course(later.steps(), later.wait(), course)
+  claim is_course(known.steps(), known.wait(), course)
 
   readings_only_narrow(known, later, known.loads.size)
 }

@@ -30,6 +30,7 @@ pub data Night {
 
 pub Night is Json { skip battery }
 
+// Claims write this number out, so that a slip here can't change them along with the code.
 pub const millijoules_per_watt_hour = 3_600_000
 
 // Exactly what these draws deliver: milliamps times volts times seconds, on each phase.
