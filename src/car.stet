@@ -48,6 +48,20 @@ pub fn CarFields.connected_to(self, charger: Charger) -> Charger {
   Charger { ..charger, phases: copy charger.phases.first_items(@phases) }
 }
 
+// The charger as this car limits it, to the car's phases and the lower of their two maximums. It's
+// none if that's below the charger's minimum, so that the car can't charge at all.
+pub fn CarFields.limited(self, charger: Charger) -> Charger? {
+  claim (result is none) == (@max_amps < charger.min_amps)
+  claim if result is some(used) {
+    used.max_amps == min(charger.max_amps, @max_amps)
+      and used == Charger { ..@connected_to(charger), max_amps: used.max_amps }
+  }
+
+  max_amps = min(charger.max_amps, @max_amps)
+  if max_amps < charger.min_amps { return none }
+  Charger { ..@connected_to(charger), max_amps }
+}
+
 // The whole watt-hours that the battery gains from so many at the wall.
 pub spec fn gain(car: Car, watt_hours: Int) -> Int { watt_hours * car.efficiency_percent / 100 }
 

@@ -31,17 +31,17 @@ pub fn next_stay(car: Car, evening: Date, last_night: Battery?) -> Stay {
   Stay { car, arrive_kwh, need_kwh: car.need_for(evening) }
 }
 
-// What the car would draw if it never filled.
+// What the car would draw if it never filled. One that can't charge has no draws, and not a night
+// of zeros, which would take time to add up.
 fn offered(settings: Settings, charger: Charger, car: Car, loads: [Load]) -> List<Amps> {
-  claim result.size == if car.max_amps < charger.min_amps { 0 } else { loads.size }
   claim takes_what_fits(settings, charger, car, loads, result)
-  claim if car.max_amps >= charger.min_amps {
-    used = Charger { ..car.connected_to(charger), max_amps: min(charger.max_amps, car.max_amps) }
-    follows_worst_course(used, settings.limit_amps, settings.interval_seconds, loads, result)
+  claim match car.limited(charger) {
+    some(used) => result.size == loads.size
+      and follows_worst_course(used, settings.limit_amps, settings.interval_seconds, loads, result)
+    none => result.is_empty()
   }
 
-  if car.max_amps < charger.min_amps { return [] }
-  limited = Charger { ..car.connected_to(charger), max_amps: min(charger.max_amps, car.max_amps) }
+  limited = car.limited(charger) else return []
   prove every load in loads {
     every amps: Current {
       fits_car(charger, car, settings.limit_amps, load, amps)
@@ -81,14 +81,13 @@ fn intervals_to_deliver(
 
 // What the car draws in each interval, up to the one in which its charging ends for the night.
 fn charging(settings: Settings, charger: Charger, stay: Stay, loads: [Load]) -> List<Amps> {
+  spec on_offer = offered(settings, charger, stay.car, loads)
   claim takes_what_fits(settings, charger, stay.car, loads, result)
-  claim result.is_prefix_of(offered(settings, charger, stay.car, loads))
+  claim result.is_prefix_of(on_offer)
 
   // It goes on until the battery is full, and no longer.
   claim every at in 0..result.size { not fills(settings, charger, stay, result[..at]) }
-  claim stay.car.max_amps < charger.min_amps
-    or result.size == loads.size
-    or fills(settings, charger, stay, result)
+  claim result.size == on_offer.size or fills(settings, charger, stay, result)
 
   var draws = offered(settings, charger, stay.car, loads)
   connected = stay.car.connected_to(charger)

@@ -72,8 +72,7 @@ proof fn is_offered_no_less(
   claim offered(settings, charger, car, known).sum(amps => amps.units)
     <= offered(settings, charger, car, later).sum(amps => amps.units)
 
-  if car.max_amps >= charger.min_amps {
-    limited = Charger { ..car.connected_to(charger), max_amps: min(charger.max_amps, car.max_amps) }
+  if car.limited(charger) is some(limited) {
     dropout.draws_no_less(limited, settings.limit_amps, settings.interval_seconds, known, later)
   }
 }
@@ -110,7 +109,7 @@ pub proof fn leaves_with_no_less(
 
   some_draws = charging(settings, charger, stay, known)
   more_draws = charging(settings, charger, fuller, later)
-  if stay.car.max_amps >= charger.min_amps and not fills(settings, charger, fuller, more_draws) {
+  if not fills(settings, charger, fuller, more_draws) {
     is_offered_no_less(settings, charger, stay.car, known, later)
     more_draws_gain_more(settings, charger, stay.car, some_draws, more_draws)
   }
