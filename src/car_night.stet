@@ -33,7 +33,12 @@ pub fn next_stay(car: Car, evening: Date, last_night: Battery?) -> Stay {
 
 // What the car would draw if it never filled. One that can't charge has no draws, and not a night
 // of zeros, which would take time to add up.
-fn offered(settings: Settings, charger: Charger, car: Car, loads: [Load]) -> List<Amps> {
+fn draws_if_never_full(
+  settings: Settings,
+  charger: Charger,
+  car: Car,
+  loads: [Load],
+) -> List<Amps> {
   claim takes_what_fits(settings, charger, car, loads, result)
   claim match car.limited(charger) {
     some(used) => result.size == loads.size
@@ -80,8 +85,8 @@ fn intervals_to_deliver(
 }
 
 // What the car draws in each interval, up to the one in which its charging ends for the night.
-fn charging(settings: Settings, charger: Charger, stay: Stay, loads: [Load]) -> List<Amps> {
-  spec on_offer = offered(settings, charger, stay.car, loads)
+fn draws_until_full(settings: Settings, charger: Charger, stay: Stay, loads: [Load]) -> List<Amps> {
+  spec on_offer = draws_if_never_full(settings, charger, stay.car, loads)
   claim takes_what_fits(settings, charger, stay.car, loads, result)
   claim result.is_prefix_of(on_offer)
 
@@ -89,15 +94,20 @@ fn charging(settings: Settings, charger: Charger, stay: Stay, loads: [Load]) -> 
   claim every at in 0..result.size { not fills(settings, charger, stay, result[..at]) }
   claim result.size == on_offer.size or fills(settings, charger, stay, result)
 
-  var draws = offered(settings, charger, stay.car, loads)
+  var draws = draws_if_never_full(settings, charger, stay.car, loads)
   connected = stay.car.connected_to(charger)
   draws.truncate(intervals_to_deliver(settings, connected, draws, stay.energy_to_fill()))
   draws
 }
 
 // What the car draws in each interval of the night.
-pub fn car_draws(settings: Settings, charger: Charger, stay: Stay, loads: [Load]) -> List<Amps> {
-  spec charged = charging(settings, charger, stay, loads)
+pub fn draws_all_night(
+  settings: Settings,
+  charger: Charger,
+  stay: Stay,
+  loads: [Load],
+) -> List<Amps> {
+  spec charged = draws_until_full(settings, charger, stay, loads)
   claim result.size == loads.size
   claim every at, amps in result {
     amps == if at < charged.size { charged[at] } else { 0 }
@@ -121,13 +131,13 @@ pub fn car_draws(settings: Settings, charger: Charger, stay: Stay, loads: [Load]
     }
   }
 
-  var draws = charging(settings, charger, stay, loads)
+  var draws = draws_until_full(settings, charger, stay, loads)
   draws.grow_to(loads.size, 0)
   draws
 }
 
 pub fn replay_stay(settings: Settings, charger: Charger, stay: Stay, loads: [Load]) -> Night {
-  spec charged = charging(settings, charger, stay, loads)
+  spec charged = draws_until_full(settings, charger, stay, loads)
   claim (result.outcome is :gap) == has_gap(settings.phases, loads)
   claim (result.outcome is :met)
     == (not has_gap(settings.phases, loads)
@@ -156,7 +166,7 @@ pub fn replay_stay(settings: Settings, charger: Charger, stay: Stay, loads: [Loa
 
   Stay { car, arrive_kwh, need_kwh } = stay
   connected = car.connected_to(charger)
-  draws = charging(settings, charger, stay, loads)
+  draws = draws_until_full(settings, charger, stay, loads)
   energy_kwh = min(delivered(settings, connected, draws), stay.energy_to_fill())
   leave_kwh = stay.charge_after(energy_kwh)
   full_after: Size? = if leave_kwh == car.battery_kwh { draws.size } else { none }

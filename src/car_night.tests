@@ -21,7 +21,7 @@ test "charging ends in the interval that fills the battery, to the watt-hour" {
 
   for (arrive_kwh, amps, full_after) in cases {
     stay = arriving_with(arrive_kwh)
-    expect car_draws(home(), wallbox(), stay, quiet) == amps
+    expect draws_all_night(home(), wallbox(), stay, quiet) == amps
     expect night_of(stay, quiet).battery?.full_after == full_after
     expect night_of(stay, quiet).energy_kwh == min(40 - arrive_kwh, 2.76)
   }
@@ -46,7 +46,7 @@ test "only a stop before the battery is full is an interruption" {
 
 test "a missing reading pauses the charging, and only a later stop is an interruption" {
   loads = on_phase_one([0, -1, 0, 24])
-  expect car_draws(home(), wallbox(), arriving_with(30), loads) == [16, 0, 16, 0]
+  expect draws_all_night(home(), wallbox(), arriving_with(30), loads) == [16, 0, 16, 0]
   night = night_of(arriving_with(30), loads)
   expect night.outcome == :gap and night.interruptions == 1 and night.battery?.leave_kwh == 31.84
   expect night_of(arriving_with(40), loads).outcome == :gap
@@ -56,7 +56,7 @@ test "a missing reading pauses the charging, and only a later stop is an interru
 test "a missing reading on another phase makes a gap, but hides neither room nor a stop" {
   var loads = on_phase_one([0, 24, 0, 24])
   loads[each(0..4)][each(1, 2)] = none
-  expect car_draws(home(), wallbox(), arriving_with(30), loads) == [16, 0, 16, 0]
+  expect draws_all_night(home(), wallbox(), arriving_with(30), loads) == [16, 0, 16, 0]
   night = night_of(arriving_with(30), loads)
   expect night.outcome == :gap and night.interruptions == 2
   expect night_of(arriving_with(40), loads).outcome == :gap
@@ -66,7 +66,7 @@ test "a car uses the phases that its charger lists first, and needs room only on
   charger = Charger { ..wallbox(), phases: [3, 1, 2] }
   stay = arriving_with(0, CarFields { ..hatchback(), phases: 2 })
   loads: List<Load> = [[0, 30, 0], [15, 0, 0], [0, 0, 20]]
-  expect car_draws(home(), charger, stay, loads) == [16, 10, 0]
+  expect draws_all_night(home(), charger, stay, loads) == [16, 10, 0]
   expect replay_stay(home(), charger, stay, loads).energy_kwh == 2.99
 }
 
@@ -74,7 +74,8 @@ test "the lower maximum applies, and nothing runs below the charger's minimum" {
   cases: List<(Amps, Amps)> = [(5.999, 0), (6, 6), (11, 10)]
   for (max_amps, drawn) in cases {
     stay = arriving_with(0, CarFields { ..hatchback(), max_amps })
-    expect car_draws(home(), Charger { ..wallbox(), max_amps: 10 }, stay, [[0, 0, 0]]) == [drawn]
+    expect draws_all_night(home(), Charger { ..wallbox(), max_amps: 10 }, stay, [[0, 0, 0]])
+      == [drawn]
   }
 }
 

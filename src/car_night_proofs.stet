@@ -10,10 +10,13 @@ pub spec fn fits_car(charger: Charger, car: Car, limit: Amps, load: Load, amps: 
     }
 }
 
-// Whether a dropout is allowed to hold the car back in interval `at`. One of its phases has lacked
-// a reading that night, and it has lacked a reading or room less than a restart delay ago. So this
-// is never true of a charger with no delay, or of a night with no missing readings.
-spec fn is_in_doubt(
+// Whether a dropout is allowed to hold the car back in interval `at`. There has been one that
+// night, and the car has lacked a reading or room less than a restart delay ago.
+//
+// `follows_worst_course` says exactly what's drawn, but through `Possible`, and would stay true if
+// that kept the car off all night. This bounds the harm without it: a dropout costs nothing before
+// it, nor after a whole delay with readings and room, nor beyond itself if there's no delay.
+spec fn may_be_held_back(
   settings: Settings,
   charger: Charger,
   car: Car,
@@ -41,9 +44,10 @@ spec fn takes_what_fits(
       and if is_waiting(charger, settings.interval_seconds, draws, at) {
         drawn == 0
       } else {
-        (drawn == 0 and is_in_doubt(settings, charger, car, loads, at)) or every amps: Current {
-          if fits_car(charger, car, settings.limit_amps, loads[at], amps) { amps <= drawn }
-        }
+        (drawn == 0 and may_be_held_back(settings, charger, car, loads, at))
+          or every amps: Current {
+            if fits_car(charger, car, settings.limit_amps, loads[at], amps) { amps <= drawn }
+          }
       }
   }
 }
@@ -67,10 +71,10 @@ proof fn is_offered_no_less(
   later: [Load],
 ) {
   require fills_in(known, later) and known.size <= Size.max_items()
-  require offered(settings, charger, car, known) returns _
-  require offered(settings, charger, car, later) returns _
-  claim offered(settings, charger, car, known).sum(amps => amps.units)
-    <= offered(settings, charger, car, later).sum(amps => amps.units)
+  require draws_if_never_full(settings, charger, car, known) returns _
+  require draws_if_never_full(settings, charger, car, later) returns _
+  claim draws_if_never_full(settings, charger, car, known).sum(amps => amps.units)
+    <= draws_if_never_full(settings, charger, car, later).sum(amps => amps.units)
 
   if car.limited(charger) is some(limited) {
     dropout.draws_no_less(limited, settings.limit_amps, settings.interval_seconds, known, later)
@@ -107,8 +111,8 @@ pub proof fn leaves_with_no_less(
     and replay_stay(settings, charger, fuller, later).battery is some(real)
     and shown.leave_kwh <= real.leave_kwh
 
-  some_draws = charging(settings, charger, stay, known)
-  more_draws = charging(settings, charger, fuller, later)
+  some_draws = draws_until_full(settings, charger, stay, known)
+  more_draws = draws_until_full(settings, charger, fuller, later)
   if not fills(settings, charger, fuller, more_draws) {
     is_offered_no_less(settings, charger, stay.car, known, later)
     more_draws_gain_more(settings, charger, stay.car, some_draws, more_draws)

@@ -3,7 +3,7 @@ import time { Date }
 import ./access { Permit }
 import ./calendar { NightSpan, Span }
 import ./car { Car }
-import ./car_night { car_draws, next_stay, replay_stay }
+import ./car_night { draws_all_night, next_stay, replay_stay }
 import ./charger { Charger }
 import ./missing { has_gap, is_gap }
 import ./night { Battery, Night, Totals, add_up, replay_night }
@@ -142,7 +142,7 @@ pub fn replay_in_detail(
   draws = List.filled_by(candidates.size, index => {
     charger = candidates[index].charger
     driven = car else return charger.replay(settings.limit_amps, settings.interval_seconds, loads)
-    car_draws(settings, charger, next_stay(driven, date, last_battery(earlier, index)), loads)
+    draws_all_night(settings, charger, next_stay(driven, date, last_battery(earlier, index)), loads)
   })
 
   Detailed { loads, results, draws }

@@ -76,8 +76,8 @@ spec fn are_draws(
   if loads.size > Size.max_items() { return false }
   match car {
     some(driven) => next_stay(driven, date, last_night) returns _
-      and car_draws(settings, charger, next_stay(driven, date, last_night), loads) returns _
-      and draws == car_draws(settings, charger, next_stay(driven, date, last_night), loads)
+      and draws_all_night(settings, charger, next_stay(driven, date, last_night), loads) returns _
+      and draws == draws_all_night(settings, charger, next_stay(driven, date, last_night), loads)
     none => draws == charger.replay(settings.limit_amps, settings.interval_seconds, loads)
   }
 }
