@@ -6,10 +6,11 @@ import ./car { Car }
 import ./car_night { draws_all_night, next_stay, replay_stay }
 import ./charger { Charger }
 import ./missing { has_gap, is_gap }
-import ./night { Battery, Night, Totals, add_up, replay_night }
+import ./night { Battery, Night, replay_night }
 import ./recording { saved_load }
 import ./state { State }
 import ./study { Candidate, Settings }
+import ./totals { Totals, add_up }
 import ./units { Amps, Load, Phase }
 
 part replay_proofs

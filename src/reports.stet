@@ -10,11 +10,13 @@ import ./access
 import ./calendar { Calendar, Span }
 import ./car { Charge, driven_daily }
 import ./charger { Charger }
-import ./night { Night, Totals }
+import ./night { Night }
 import ./replay { Detailed, replay_in_detail, replay_study, study_totals }
 import ./state { database }
 import ./study { Candidate, Study }
+import ./totals { Totals }
 import ./units { Amps, Energy, Need }
+import ./verdict { in_words }
 
 pub fn add_routes(edit router: http.Router<Text>) {
   router.with(http.Options { slow: :finish }, group => {
@@ -87,7 +89,7 @@ fn summarize(caller: SignedIn<Text>, request: Request, id: Str, what_if: WhatIf)
         name: candidate.charger.name,
         nights_met: totals[index].nights_met,
         nights: totals[index].nights,
-        verdict: totals[index].in_words(need_kwh),
+        verdict: in_words(totals[index], need_kwh),
       })
     }
 
