@@ -1,5 +1,4 @@
 // How one night would have gone with a charger.
-import json { Json }
 import ./car { Charge }
 import ./charger { Charger, stops_at }
 import ./missing { has_gap, is_dropout, is_gap, lacks_charger_reading, lacks_supply_reading }
@@ -27,8 +26,6 @@ pub data Night {
   missing_readings: Int,
   battery: Battery? = none,  // if the study has a car
 }
-
-pub Night is Json { skip battery }
 
 // Claims write this number out, so that a slip here can't change them along with the code.
 pub const millijoules_per_watt_hour = 3_600_000

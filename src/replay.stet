@@ -165,7 +165,7 @@ pub fn study_totals(
     replays.size == past.size
       and are_replays(state, permit, settings, car, past, replays)
       and every index, totals in result {
-        totals == add_up(replays.map(night => night.results[index]))
+        totals == add_up(replays.map(night => night.results[index]), car is not none)
       }
   }
 
@@ -183,6 +183,6 @@ pub fn study_totals(
       (night.outcome is :gap) == has_saved_gap(state, permit, settings.phases, past[at].span)
     }
 
-    add_up(results)
+    add_up(results, has_car: car is not none)
   })
 }

@@ -1,5 +1,4 @@
 // What a study's nights add up to, for one charger.
-import json { Json }
 import ./night { Night }
 import ./units { Energy }
 
@@ -13,18 +12,10 @@ pub data Totals {
   energy_kwh: Energy,
   worst_night_kwh: Energy?,
   interruptions: Int,
-  nights_full: Int = 0,
-  shortfall_kwh: Energy = 0,
-  is_short_after_gap: Bool = false,
+  car: CarTotals? = none,  // if the study has a car
 }
 
-// A comparison only sends `nights_full` and `shortfall_kwh` if its study has a car.
-pub Totals is Json {
-  writes_null = true
-  skip nights_full
-  skip shortfall_kwh
-  skip is_short_after_gap
-}
+pub data CarTotals { nights_full: Int, shortfall_kwh: Energy, is_short_after_gap: Bool }
 
 fn shortfall(night: Night) -> Energy {
   if night.outcome is :short and night.battery is some(battery) {
@@ -47,7 +38,32 @@ fn is_short_after_gap(nights: [Night]) -> Bool {
   nights[first_gap..].any(night => night.outcome is :short and night.battery is not none)
 }
 
-pub fn add_up(nights: [Night]) -> Totals {
+fn add_up_car(nights: [Night]) -> CarTotals {
+  claim result.nights_full == nights.count(night => {
+    night.outcome is not :gap and night.battery is some(battery) and battery.full_after is not none
+  })
+
+  claim result.shortfall_kwh.units == nights.sum(night => match (night.outcome, night.battery) {
+    (:short, some(battery)) => battery.need_kwh.units - battery.leave_kwh.units
+    else => 0
+  })
+
+  claim result.is_short_after_gap == any at, night in nights {
+    night.outcome is :short
+      and night.battery is not none
+      and any earlier in 0..at { nights[earlier].outcome is :gap }
+  }
+
+  logged = nights.filter(night => night.outcome is not :gap)
+  CarTotals {
+    nights_full: logged.count(night => night.battery?.full_after is not none),
+    shortfall_kwh: nights.sum(night => shortfall(night)),
+    is_short_after_gap: is_short_after_gap(nights),
+  }
+}
+
+// The nights can't say whether there's a car, since none may be over yet.
+pub fn add_up(nights: [Night], has_car: Bool) -> Totals {
   claim result.nights == nights.size
   claim result.nights_met == nights.count(night => night.outcome is :met)
   claim result.nights_short == nights.count(night => night.outcome is :short)
@@ -60,15 +76,6 @@ pub fn add_up(nights: [Night]) -> Totals {
   claim result.interruptions
     == nights.sum(night => if night.outcome is :gap { 0 } else { night.interruptions })
 
-  claim result.nights_full == nights.count(night => {
-    night.outcome is not :gap and night.battery is some(battery) and battery.full_after is not none
-  })
-
-  claim result.shortfall_kwh.units == nights.sum(night => match (night.outcome, night.battery) {
-    (:short, some(battery)) => battery.need_kwh.units - battery.leave_kwh.units
-    else => 0
-  })
-
   // The worst night is one that tested the charger, and no such night was worse.
   claim if result.worst_night_kwh is some(worst) {
     any night in nights { tests_the_charger(night) and night.energy_kwh == worst }
@@ -80,11 +87,7 @@ pub fn add_up(nights: [Night]) -> Totals {
     }
   }
 
-  claim result.is_short_after_gap == any at, night in nights {
-    night.outcome is :short
-      and night.battery is not none
-      and any earlier in 0..at { nights[earlier].outcome is :gap }
-  }
+  claim result.car == if has_car { some(add_up_car(nights)) } else { none }
 
   logged = nights.filter(night => night.outcome is not :gap)
   not_full = logged.filter(night => night.battery?.full_after is none)
@@ -96,8 +99,6 @@ pub fn add_up(nights: [Night]) -> Totals {
     energy_kwh: logged.sum(night => night.energy_kwh),
     worst_night_kwh: not_full.map(night => night.energy_kwh).min(),
     interruptions: logged.sum(night => night.interruptions),
-    nights_full: logged.count(night => night.battery?.full_after is not none),
-    shortfall_kwh: nights.sum(night => shortfall(night)),
-    is_short_after_gap: is_short_after_gap(nights),
+    car: if has_car { add_up_car(nights) } else { none },
   }
 }

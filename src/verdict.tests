@@ -2,8 +2,8 @@ import ./night { Battery, Night, Outcome, night_with }
 import ./totals { add_up }
 
 test "totals are put in a homeowner's words" {
-  expect in_words(add_up([]), 20) == "No night of the study is over yet."
-  expect in_words(add_up([night_with(20, [])]), 20)
+  expect in_words(add_up([], has_car: false), 20) == "No night of the study is over yet."
+  expect in_words(add_up([night_with(20, [])], has_car: false), 20)
     == "You would have had your 20 kWh on 0 of 1 night."
 }
 
@@ -16,7 +16,7 @@ test "in any order of nights, the doubt is voiced just when a car's short night 
 
   first_gap = outcomes.find(:gap) else outcomes.size
   is_in_doubt = battery is not none and outcomes[first_gap..].has(:short)
-  verdict = in_words(add_up(nights), each(none, some(Need(20))))
+  verdict = in_words(add_up(nights, has_car: battery is not none), each(none, some(Need(20))))
   expect verdict.ends_with(". A gap can also make a later night look short.") == is_in_doubt
   expect verdict.count("look short") == if is_in_doubt { 1 } else { 0 }
 }
