@@ -5,10 +5,9 @@ import json { Json }
 import server/http { Created, Reply, Request, Response, SignedIn }
 import server/verbs { Verbs }
 import ./access
-import ./charger { Charger, Delay, Wiring }
+import ./charger { Charger, ChargerFields }
 import ./state { database }
 import ./study { Candidate, invalid }
-import ./units { Name, PositiveAmps }
 
 pub fn add_routes(edit router: http.Router<Text>) {
   router.write("POST /studies/:id/chargers", add)
@@ -18,30 +17,15 @@ pub fn add_routes(edit router: http.Router<Text>) {
 
 const max_candidates = 20
 
-data ChargerResponse is Json { id: Text, charger: Flat<Charger> }
+data ChargerResponse is Json { id: Text, charger: Flat<ChargerFields> }
 data ChargersResponse is Json { chargers: List<ChargerResponse> }
 
 fn response_for(candidate: Candidate) -> ChargerResponse {
   ChargerResponse { id: candidate.id, charger: Flat(candidate.charger) }
 }
 
-// A charger as it's sent. It's apart from `Charger` so that a 400 can name `min_amps`.
-data ChargerFields is Json {
-  name: Name,
-  phases: Wiring,
-  min_amps: PositiveAmps,
-  max_amps: PositiveAmps,
-  restart_delay_seconds: Delay,
-}
-
-fn ChargerFields.validated(self) -> Charger {
-  ChargerFields { name, phases, min_amps, max_amps, restart_delay_seconds } = self
-  if min_amps > max_amps { fail invalid("min_amps", "must not be above max_amps") }
-  Charger { name, phases, min_amps, max_amps, restart_delay_seconds }
-}
-
 fn add(caller: SignedIn<Text>, request: Request, id: Str, fields: ChargerFields) -> Response {
-  charger = fields.validated()
+  charger = Charger.of(copy fields) else fail invalid("min_amps", "must not be above max_amps")
   database.write(request, caller, (state, tx) => {
     permit = access.permit(state, caller, id)
     var changed = permit.study

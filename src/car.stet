@@ -1,7 +1,7 @@
 // The household's car: its battery, what it can take from a charger, and how far it's driven.
 import json { Json }
 import time { Date }
-import ./charger { Charger }
+import ./charger { Charger, ChargerFields }
 import ./units { Energy, Phase, PositiveAmps }
 
 // Energy in a battery, or taken out of one by driving.
@@ -13,7 +13,7 @@ pub type Efficiency = Int where 50 <= it <= 100
 
 pub type Week = List<Charge> where it.size == 7, "must have seven amounts, Monday first"
 
-// A car as it's sent. It's apart from `Car` so that a 400 can name `start_kwh`.
+// A car as it's sent. Its route narrows it to a `Car`, so that a 400 can name `start_kwh`.
 pub data CarFields is Json {
   battery_kwh: Capacity,
   start_kwh: Charge,  // before the study's first night
@@ -26,40 +26,40 @@ pub data CarFields is Json {
 pub type Car = CarFields where it.start_kwh <= it.battery_kwh
 
 // What the night of this date has to cover, which is the next day's driving.
-pub fn CarFields.need_for(self, evening: Date) -> Charge {
+pub fn Car.need_for(self, evening: Date) -> Charge {
   claim result == @driving_kwh[if evening.weekday() == 7 { 0 } else { evening.weekday() }]
 
   @driving_kwh[evening.weekday() % 7]  // Weekdays count from 1, and the list from 0.
 }
 
 // The same car, if it were driven this much on every day of the week.
-pub fn driven_daily(car: Car, amount: Charge) -> Car {
+pub fn Car.driven_daily(self, amount: Charge) -> Car {
   claim every day in result.driving_kwh { day == amount }
-  claim result == CarFields { ..car, driving_kwh: result.driving_kwh }
+  claim result == CarFields { ..self, driving_kwh: result.driving_kwh }
 
-  CarFields { ..car, driving_kwh: List.filled(7, amount) }
+  CarFields { ..self, driving_kwh: List.filled(7, amount) }
 }
 
 // The charger on just the phases that this car uses.
-pub fn CarFields.connected_to(self, charger: Charger) -> Charger {
+pub fn Car.connected_to(self, charger: Charger) -> Charger {
   claim result.phases == charger.phases[..min(@phases, charger.phases.size)]
-  claim result == Charger { ..charger, phases: result.phases }
+  claim result == ChargerFields { ..charger, phases: result.phases }
 
-  Charger { ..charger, phases: copy charger.phases.first_items(@phases) }
+  ChargerFields { ..charger, phases: copy charger.phases.first_items(@phases) }
 }
 
 // The charger as this car limits it, to the car's phases and the lower of their two maximums. It's
 // none if that's below the charger's minimum, so that the car can't charge at all.
-pub fn CarFields.limited(self, charger: Charger) -> Charger? {
+pub fn Car.limited(self, charger: Charger) -> Charger? {
   claim (result is none) == (@max_amps < charger.min_amps)
   claim if result is some(used) {
     used.max_amps == min(charger.max_amps, @max_amps)
-      and used == Charger { ..@connected_to(charger), max_amps: used.max_amps }
+      and used == ChargerFields { ..@connected_to(charger), max_amps: used.max_amps }
   }
 
   max_amps = min(charger.max_amps, @max_amps)
   if max_amps < charger.min_amps { return none }
-  Charger { ..@connected_to(charger), max_amps }
+  ChargerFields { ..@connected_to(charger), max_amps }
 }
 
 // The whole watt-hours that the battery gains from so many at the wall.

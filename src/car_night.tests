@@ -1,4 +1,5 @@
 import ./car { CarFields, Charge }
+import ./charger { ChargerFields }
 import ./samples { hatchback, home, on_phase_one, wallbox }
 
 fn arriving_with(arrive_kwh: Charge, car: Car = hatchback()) -> Stay {
@@ -63,7 +64,7 @@ test "a missing reading on another phase makes a gap, but hides neither room nor
 }
 
 test "a car uses the phases that its charger lists first, and needs room only on them" {
-  charger = Charger { ..wallbox(), phases: [3, 1, 2] }
+  charger = ChargerFields { ..wallbox(), phases: [3, 1, 2] }
   stay = arriving_with(0, CarFields { ..hatchback(), phases: 2 })
   loads: List<Load> = [[0, 30, 0], [15, 0, 0], [0, 0, 20]]
   expect draws_all_night(home(), charger, stay, loads) == [16, 10, 0]
@@ -74,7 +75,7 @@ test "the lower maximum applies, and nothing runs below the charger's minimum" {
   cases: List<(Amps, Amps)> = [(5.999, 0), (6, 6), (11, 10)]
   for (max_amps, drawn) in cases {
     stay = arriving_with(0, CarFields { ..hatchback(), max_amps })
-    expect draws_all_night(home(), Charger { ..wallbox(), max_amps: 10 }, stay, [[0, 0, 0]])
+    expect draws_all_night(home(), ChargerFields { ..wallbox(), max_amps: 10 }, stay, [[0, 0, 0]])
       == [drawn]
   }
 }

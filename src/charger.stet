@@ -8,15 +8,18 @@ pub type Wiring = List<Phase>
 
 pub type Delay = Int where 0 <= it <= 86_400
 
-// A charger draws the same current on each phase that it's wired to. It's either off, or between
-// its minimum and its maximum, which are equal if it can't turn itself down.
-pub data Charger is Json {
+// A charger as it's sent. Its route narrows it to a `Charger`, so that a 400 can name `min_amps`.
+pub data ChargerFields is Json {
   name: Name,
   phases: Wiring,
   min_amps: PositiveAmps,
   max_amps: PositiveAmps,
   restart_delay_seconds: Delay,
-} where min_amps <= max_amps, "min_amps must not be above max_amps"
+}
+
+// A charger draws the same current on each phase that it's wired to. It's either off, or between
+// its minimum and its maximum, which are equal if it can't turn itself down.
+pub type Charger = ChargerFields where it.min_amps <= it.max_amps
 
 // Whether the charger may run at `amps`. Each phase has to have the room by itself.
 pub spec fn fits(charger: Charger, limit: Amps, load: Load, amps: Current) -> Bool {

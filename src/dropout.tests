@@ -1,9 +1,9 @@
-import ./charger { Delay }
+import ./charger { ChargerFields, Delay }
 import ./samples { on_phase_one, wallbox }
 
 // Replays minutes under a limit of 40 A, where 39 A leaves no room, and -1 is a missing reading.
 fn with_delay(seconds: Delay, house: [Int]) -> List<Int> {
-  charger = Charger { ..wallbox(), restart_delay_seconds: seconds }
+  charger = ChargerFields { ..wallbox(), restart_delay_seconds: seconds }
   cautious_draws(charger, 40, 60, on_phase_one(house)).map(amps => amps.to_int(:down))
 }
 
@@ -30,7 +30,7 @@ test "a charger that may have run through a dropout may stop at the next lack of
 }
 
 test "a phase with no room shows that the charger was off, even while another isn't logged" {
-  charger = Charger { ..wallbox(), phases: [1, 2], restart_delay_seconds: 120 }
+  charger = ChargerFields { ..wallbox(), phases: [1, 2], restart_delay_seconds: 120 }
   expect cautious_draws(charger, 40, 60, [[0, 0, 0], [39, none, 0], [39, none, 0], [0, 0, none]])
     == [32, 0, 0, 32]
 }
@@ -52,7 +52,11 @@ fn combinations(choices: [List<Int>]) -> List<List<Int>> {
 
 test "on every short night, a car gets the least that a real charger offers outside the pauses" {
   set_time_limit(120s)
-  charger = Charger { ..wallbox(), restart_delay_seconds: each(0, 60, 61, 180, 240, 86_400) }
+  charger: Charger = ChargerFields {
+    ..wallbox(),
+    restart_delay_seconds: each(0, 60, 61, 180, 240, 86_400),
+  }
+
   for house in combinations(List.filled(8, [-1, 10, 39])) {
     // A tie goes to the first of these, so to the one that's off where they first differ.
     courses = combinations(house.map(amps => if amps == -1 { [39, 34] } else { [amps] }))

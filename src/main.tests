@@ -5,7 +5,7 @@ import server/access_test { Customer }
 import server/request_search
 import server/scenarios { TestClient, anonymous, as_user }
 import server/two_worlds
-import ./charger { Charger }
+import ./charger { ChargerFields }
 import ./samples { home, wallbox }
 import ./study
 import ./scenes/helpers { batch, key_for, logged_study, new_charger, new_study, set_car, sign_up }
@@ -22,7 +22,7 @@ fn set_up_customer(name: Str) -> Customer {
   (owner, spare) = (sign_up(name), log_in(name))
   path = new_study(owner, study.Settings { ..home(), name: "{name}'s client" })
   _ = owner.post("{path}/readings", batch("2027-02-01T23:00:00Z", ["1,2,3", "4,5,6"]))
-  _ = new_charger(owner, path, Charger { ..wallbox(), name: "{name}'s charger" })
+  _ = new_charger(owner, path, ChargerFields { ..wallbox(), name: "{name}'s charger" })
   set_car(owner, path)
   _ = owner.get("{path}/nights/2027-02-01")
   (logger, homeowner) = (key_for(owner, path, "logger"), key_for(owner, path, "homeowner"))

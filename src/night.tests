@@ -1,3 +1,4 @@
+import ./charger { ChargerFields }
 import ./samples { home, on_phase_one, wallbox }
 import ./units { Need }
 
@@ -20,7 +21,7 @@ test "energy is never rounded up to the need" {
 }
 
 test "a three-phase charger delivers on each phase" {
-  three_phase = Charger { ..wallbox(), phases: [1, 2, 3], max_amps: 16 }
+  three_phase = ChargerFields { ..wallbox(), phases: [1, 2, 3], max_amps: 16 }
   expect replay_night(home(), three_phase, on_phase_one([0, 0, 0, 0])).energy_kwh == 11.04
 }
 

@@ -5,7 +5,7 @@ import json { Json }
 import time { Date }
 import ./calendar { Calendar, Span }
 import ./car { Charge }
-import ./charger { Charger }
+import ./charger { ChargerFields }
 import ./night { Night, Outcome }
 import ./study { Candidate }
 import ./totals { Totals }
@@ -17,7 +17,7 @@ pub data Comparison is Json { chargers: List<Compared> }
 
 pub data Compared is Json {
   id: Text,
-  charger: Flat<Charger>,  // the fields that it was added with
+  charger: Flat<ChargerFields>,  // as it was sent
   nights: Int,
   nights_met: Int,
   nights_short: Int,

@@ -6,7 +6,7 @@ import server/http { Request, Response, SignedIn }
 import server/verbs { Verbs }
 import ./access
 import ./calendar { Calendar }
-import ./car { driven_daily }
+import ./car { Car }
 import ./replay { Detailed, replay_in_detail, replay_study, study_totals }
 import ./report_replies {
   ChargerNight, Compared, Comparison, NightInFull, NightRow, Nights, Summary, Verdict,
@@ -49,10 +49,10 @@ fn summarize(caller: SignedIn<Text>, request: Request, id: Str, what_if: WhatIf)
   (now, members) = (Clock.now(), database.members())
   database.read(request, state => {
     permit = access.permit_with_key(state, members, caller, id, :homeowner)
-    var settings = copy permit.study.settings, car = permit.study.car
+    var settings = copy permit.study.settings, car: Car? = permit.study.car
     if what_if.need_kwh is some(asked) {
       settings.need_kwh = asked
-      car = car.map(saved => driven_daily(saved, asked))
+      car = car.map(saved => saved.driven_daily(asked))
     }
 
     need_kwh: Need? = if car is none { settings.need_kwh } else { what_if.need_kwh }

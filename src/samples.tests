@@ -1,7 +1,7 @@
 // Values that several files of tests start from.
 import time { Date, TimeOfDay }
 import ./car { Car, CarFields }
-import ./charger { Charger }
+import ./charger { Charger, ChargerFields }
 import ./study { Settings }
 import ./units { Amps, Current, Load }
 
@@ -28,7 +28,13 @@ pub fn home() -> Settings {
 
 // A 7 kW charger on phase 1, which restarts at once.
 pub fn wallbox() -> Charger {
-  Charger { name: "Wallbox", phases: [1], min_amps: 6, max_amps: 32, restart_delay_seconds: 0 }
+  ChargerFields {
+    name: "Wallbox",
+    phases: [1],
+    min_amps: 6,
+    max_amps: 32,
+    restart_delay_seconds: 0,
+  }
 }
 
 // A car that makes a long trip on Saturdays.

@@ -1,7 +1,7 @@
 // Replaying nights with a car, whose battery fills and carries over.
 import server/scenarios { TestClient, kill, start }
 import /src/car { CarFields }
-import /src/charger { Charger }
+import /src/charger { ChargerFields }
 import /src/main { with_server }
 import /src/samples { hatchback, wallbox }
 import ./helpers {
@@ -147,7 +147,7 @@ test "a night on which the car left full isn't a charger's worst" with scenarios
     ann = sign_up("ann")
     commuter = CarFields { ..hatchback(), start_kwh: 29, driving_kwh: [1, 1, 1, 1, 1, 1, 1] }
     path = car_study(ann, commuter, quiet_hour)
-    _ = new_charger(ann, path, Charger { ..wallbox(), phases: [3, 1, 2], max_amps: 6 })
+    _ = new_charger(ann, path, ChargerFields { ..wallbox(), phases: [3, 1, 2], max_amps: 6 })
     expect worst_nights(ann, path) == ["null", "4.140"]
     compared = ann.get("{path}/comparison")
     expect [0, 1].map(index => compared.int_at("chargers.{index}.nights_full")) == [3, 0]

@@ -2,7 +2,7 @@
 import json
 import server/scenarios { TestClient }
 import /src/car { CarFields }
-import /src/charger { Charger }
+import /src/charger { ChargerFields }
 import /src/main { with_server }
 import /src/model
 import /src/samples { hatchback, home, moment, wallbox }
@@ -100,7 +100,12 @@ test "one lost reading doesn't end the night's charging beside a heater" with sc
       leave: samples.clock("07:00"),
     })
 
-    _ = new_charger(ann, path, Charger { ..wallbox(), max_amps: 16, restart_delay_seconds: 300 })
+    _ = new_charger(ann, path, ChargerFields {
+      ..wallbox(),
+      max_amps: 16,
+      restart_delay_seconds: 300,
+    })
+
     set_car(ann, path, CarFields {
       ..hatchback(),
       battery_kwh: 80,

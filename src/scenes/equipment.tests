@@ -3,7 +3,7 @@ import json
 import tasks
 import server/scenarios { power_loss, start }
 import /src/car { CarFields }
-import /src/charger { Charger }
+import /src/charger { ChargerFields }
 import /src/main { with_server }
 import /src/samples { hatchback, home, wallbox }
 import /src/study
@@ -13,11 +13,12 @@ test "a charger has to suit the supply, and can be taken off the list" with scen
   with_server(() => {
     ann = sign_up("ann")
     path = new_study(ann, study.Settings { ..home(), phases: 1 })
-    refused = ann.post("{path}/chargers", json.encode(Charger { ..wallbox(), phases: [1, 2] }))
+    refused =
+      ann.post("{path}/chargers", json.encode(ChargerFields { ..wallbox(), phases: [1, 2] }))
     expect refused.status() == 400 and refused.text_at("field") == "phases"
 
     first = new_charger(ann, path)
-    _ = new_charger(ann, path, Charger { ..wallbox(), name: "Socket" })
+    _ = new_charger(ann, path, ChargerFields { ..wallbox(), name: "Socket" })
     expect ann.delete(first).status() == 204 and ann.delete(first).status() == 404
     listed = ann.get("{path}/chargers")
     expect listed.int_at("chargers.size") == 1 and listed.text_at("chargers.0.name") == "Socket"
@@ -28,7 +29,7 @@ test "a charger whose minimum is above its maximum is refused by that name" with
   with_server(() => {
     ann = sign_up("ann")
     path = "{new_study(ann)}/chargers"
-    fixed = json.encode(Charger { ..wallbox(), min_amps: 16, max_amps: 16 })
+    fixed = json.encode(ChargerFields { ..wallbox(), min_amps: 16, max_amps: 16 })
     refused = ann.post(path, fixed.replace(`"min_amps":16`, `"min_amps":17`))
     expect refused.status() == 400 and refused.text_at("field") == "min_amps"
     expect ann.get(path).int_at("chargers.size") == 0

@@ -3,7 +3,7 @@
 import json
 import server/scenarios { TestClient, anonymous, as_user }
 import /src/car { Car, CarFields }
-import /src/charger { Charger, Delay }
+import /src/charger { Charger, ChargerFields, Delay }
 import /src/samples { hatchback, home, moment, wallbox }
 import /src/study
 
@@ -68,7 +68,7 @@ pub fn logged_study(installer: TestClient) -> Text {
 }
 
 pub fn slow_three_phase() -> Charger {
-  Charger {
+  ChargerFields {
     ..wallbox(),
     name: "11 kW",
     phases: [1, 2, 3],
@@ -100,7 +100,13 @@ pub fn car_study(
     need_kwh: 5,
   })
 
-  candidate = Charger { ..wallbox(), phases: [3, 1, 2], max_amps: 16, restart_delay_seconds: delay }
+  candidate = ChargerFields {
+    ..wallbox(),
+    phases: [3, 1, 2],
+    max_amps: 16,
+    restart_delay_seconds: delay,
+  }
+
   _ = new_charger(installer, path, candidate)
   for (evening, loads) in [("03", thursday), ("04", quiet_hour), ("05", saturday)] {
     expect installer.post("{path}/readings", batch("2026-12-{evening}T23:00:00Z", loads)).status()

@@ -1,6 +1,6 @@
 // Replaying nights without a car, and which readings belong to a night.
 import server/scenarios
-import /src/charger { Charger }
+import /src/charger { ChargerFields }
 import /src/main { with_server }
 import /src/samples { home, wallbox }
 import /src/study
@@ -69,7 +69,7 @@ test "a supply of one or two phases is reported on just those" with scenarios {
   with_server(() => {
     ann = sign_up("ann")
     path = new_study(ann, study.Settings { ..home(), phases })
-    _ = new_charger(ann, path, Charger {
+    _ = new_charger(ann, path, ChargerFields {
       ..wallbox(),
       phases: List.filled_by(phases, at => units.Phase(at + 1)),
     })
