@@ -27,11 +27,9 @@ These are the ones that neither SPEC.md nor README.md gives.
 ### Studies and readings
 - Reports always use the current settings. `phases` and `interval_seconds` can't be changed, and nor
   can the days or the time zone if that would leave readings out.
-- A reading is the load for its whole interval, so a logger that averages can hide shorter surges.
 - Readings may come late, twice or in any order. Each current is 0 to 1,000 A with at most three
   decimals, so a negative one, as from solar panels, refuses its whole batch.
-- A deleted study is gone at once, and its readings are removed in the background. Removed data can
-  stay in the store's files for about a day.
+- A deleted study is gone at once, and its readings are removed in the background.
 
 ### Nights
 - A study's nights run from the evening of `first_day` to the morning of `last_day`. Each goes by its
@@ -62,32 +60,19 @@ These are the ones that neither SPEC.md nor README.md gives.
 - `nights_full` includes the nights on which the car arrived full, and those that were short.
 
 ### Missing readings
-- One missing reading on any of the supply's phases makes the night a gap, even if the charger doesn't
-  use that phase, or the battery was already full.
-- After a dropout, a car follows its charger's worst course. Of two that offer the same energy, that's
-  the one in which the charger is off at the first missing reading where they differ. Without a car,
-  nothing carries over to a later night, so the replay isn't as cautious: the delay runs from the first
-  missing reading, and posting the missing readings can lower the night's energy.
+- A missing reading makes the night a gap even if the charger doesn't use its phase, or the battery was
+  already full.
+- If two courses after a dropout are equally bad, a car follows the one in which the charger is off at
+  the first missing reading where they differ. Without a car, nothing carries over to a later night, so
+  the replay isn't as cautious: the delay runs from the first missing reading, and posting the missing
+  readings can lower the night's energy.
 
 ### Peaks
-- A sustained peak is the highest average on one phase over a window of a chosen length. A gap can hide
-  one: 40 A, a gap and 40 A rank below three readings of 30 A.
-- Peaks are looked for by day and night, so a log only has none if it's shorter than the window, or has
-  no load.
+- A phase has no peaks if it has no load, or if the log is shorter than the window.
 
 ### Access
 - A study has one key for its logger and one for its homeowner. Each is shown once, and ends when
   it's replaced or revoked, or as soon as its study or its installer's account is deleted.
-- Issuing a key needs no password, and keys don't expire. One that's issued with a stolen session works
-  until the installer replaces or revokes it.
-- Someone else's study answers 404, as one that doesn't exist does. A charger whose `min_amps` is above
-  its `max_amps` gets its 400 before that, and a car whose `start_kwh` is above its `battery_kwh` after.
+- Someone else's study answers 404. A charger whose `min_amps` is above its `max_amps` gets its 400
+  first, but a car whose `start_kwh` is above its `battery_kwh` gets the 404.
 - A homeowner may work out their own car's charge by trying needs.
-
-### Limits
-- An interval divides 900 seconds. A study covers 2 to 366 days and at most 4 million intervals, and
-  has up to 20 chargers. A batch has up to 2,000 readings. A report has up to 10 peaks for each phase,
-  over a window of up to a day.
-- An installer has up to 1,000 studies, and room for 60 million readings, or fewer if they're scattered.
-- When the server is busy, a report on a very large study can get 429 or 503, or 507 if memory is short,
-  and can be asked for again.

@@ -1,6 +1,6 @@
-// A slow, plain version of every report, written from the words of SPEC.md and NOTES.md. It calls
-// nothing of the program's, and knows nothing of slots, blocks or the time zone database. Times are
-// seconds since 1970.
+// A slow, plain version of every report, written from the words of SPEC.md, README.md and NOTES.md.
+// It calls nothing of the program's, and knows nothing of slots, blocks or the time zone database.
+// Times are seconds since 1970.
 import json { Json }
 import ./homes { Box, Home, Thousandths, Vehicle }
 
