@@ -65,7 +65,6 @@ fn survey(charger: Charger, limit: Amps, interval: Interval, loads: [Load]) -> L
     is_in_dropout = room == 0 and lacks_charger_reading(charger, load)
     is_unknown = is_in_dropout and charger.room(limit, at_its_lightest(load)) > 0
     if may_be_running and is_in_dropout { paused_until = at + wait }
-    proof has_no_less_room(charger, limit, load, at_its_lightest(load))
     proof is_settled_by_readings(maybe, at)
     prove is_in_dropout == maybe.is_dropout_at(at)
     steps.push(Step {

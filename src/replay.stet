@@ -66,12 +66,9 @@ pub fn replay_study(
   var nights = List<Replayed>()
   for done, NightSpan { date, span } in past {
     invariant nights.size == done
+
+    // The nights so far are replays, so this one gets the right battery from the last of them.
     invariant are_replays(state, permit, settings, car, past, nights)
-    invariant every at, replayed in nights {
-      every night in replayed.results {
-        (night.outcome is :gap) == has_saved_gap(state, permit, settings.phases, past[at].span)
-      }
-    }
 
     loads = recording.loads(state, permit, span)
     prove loads == saved_loads(state, permit, span)
